@@ -1,0 +1,81 @@
+// Works out what the player means by a typed line.
+import ./horse { Command, End }
+
+pub type Request = act(Command) | help | quit | unclear(Doubt)
+
+pub table Doubt | reply: Str {
+  unknown       | "Custard doesn't know that one. HELP lists what he does know."
+  several       | "One thing at a time. There is only one of you."
+  which_way     | "The head steers LEFT or RIGHT, and the rear has to TROT."
+  already_here  | "You are in that end already. WRIGGLE takes you to the other."
+}
+
+// What one word can mean. `stop` and `toward` depend on which end the actor is in.
+type Word = command(Command) | stop | toward(End) | somewhere | help | quit | joiner | negation
+
+table meaning(word: Str) -> Word? {
+  "left" or "l"                                => :command(:tell_head(:left))
+  "right" or "r"                               => :command(:tell_head(:right))
+  "nod" or "nodding" or "yes"                  => :command(:tell_head(:nod))
+  "shake" or "shaking" or "no" or "refuse"     => :command(:tell_head(:shake))
+  "neigh" or "neighing" or "whinny" or "sing" or "singing" => :command(:tell_head(:neigh))
+  "bite" or "biting" or "take" or "grab" or "eat" => :command(:tell_head(:bite))
+  "nuzzle" or "nuzzling" or "comfort" or "kiss" => :command(:tell_head(:nuzzle))
+  "bow" or "bowing"                            => :command(:tell_head(:bow))
+  "trot" or "trotting" or "walk" or "gallop" or "run" => :command(:tell_rear(:trot))
+  "dance" or "dancing" or "hornpipe" or "polka" => :command(:tell_rear(:dance))
+  "kick" or "kicking" or "buck"                => :command(:tell_rear(:kick))
+  "sit" or "sitting"                           => :command(:tell_rear(:sit))
+  "swish" or "swishing" or "wag"               => :command(:tell_rear(:swish))
+  "wriggle" or "w" or "wiggle" or "switch" or "swap" => :command(:wriggle)
+  "wait" or "z" or "look" or "listen" or "watch" => :command(:wait)
+  "stop" or "stand" or "still" or "stay" or "halt" or "whoa" => :stop
+  "head" or "front" or "forward" or "forwards" => :toward(:head)
+  "rear" or "back" or "backward" or "backwards" => :toward(:rear)
+  "steer" or "turn" or "go" or "move"          => :somewhere
+  "help" or "?"                                => :help
+  "quit" or "exit"                             => :quit
+  "and" or "then"                              => :joiner
+  "not" or "don" or "dont" or "never"          => :negation
+  else                                         => none
+}
+
+const separators = ascii_set_where(c => c is not 'a'..='z' | '?')
+
+// Words that mean nothing are skipped, so "please nod your head" is a nod.
+pub fn understand(line: Str, occupied: End) -> Request {
+  if line.is_blank() { return :act(:wait) }
+
+  words = line.lower_ascii().split_in(separators).filter_map(word => meaning(word))
+  if words.has(:negation) { return :unclear(:unknown) }
+  if words.has(:joiner) { return :unclear(:several) }
+  if words == [:help] { return :help }
+  if words == [:quit] { return :quit }
+
+  commands = words.filter_map(word => if word is :command(command) { command } else { none })
+  destination = words.filter_map(word => if word is :toward(end) { end } else { none }).first()
+
+  // "Trot left" names something for each end, and the actor does the part that's within reach.
+  chosen = commands.first_where(command => end_for(command) == occupied) else commands.first()
+  if words.first() == :stop {
+    // "Stop dancing" is meant for the rear, even when it's typed in the head.
+    named = if chosen is some(command) { end_for(command) } else { destination }
+    return :act(stop_order(named else occupied))
+  }
+
+  if chosen is some(command) and command != :wriggle { return :act(command) }
+  if words.has(:stop) { return :act(stop_order(occupied)) }
+  if destination == occupied { return :unclear(:already_here) }
+  if chosen is not none or destination is not none { return :act(:wriggle) }
+  :unclear(if words.has(:somewhere) { :which_way } else { :unknown })
+}
+
+fn stop_order(end: End) -> Command {
+  if end == :head { :tell_head(:still) } else { :tell_rear(:still) }
+}
+
+table end_for(command: Command) -> End? {
+  :tell_head(_)     => :head
+  :tell_rear(_)     => :rear
+  :wriggle or :wait => none
+}
