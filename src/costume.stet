@@ -1,0 +1,74 @@
+// What it's like inside the horse, whatever the play is doing.
+import ./horse { Command, HeadAct, Horse, Mark, RearAct }
+import ./senses { Notice, felt, heard, seen, underfoot }
+
+// `horse` is how the command left things.
+pub fn sensations(before: Horse, command: Command, horse: Horse) -> List<Notice> {
+  var notices = List<Notice>()
+  match command {
+    :wriggle => {
+      notices.push(felt(:head, "You wriggle forward. The padding closes over your ears."))
+      notices.push(felt(:rear, "You wriggle back. The stage goes out and the sound comes on."))
+    }
+    :tell_head(act) => {
+      notices.push(felt(:head, head_effort(act, is_pushed: horse.rear == :trot)))
+      notices.push(felt(:rear, "You can't reach the head from here. WRIGGLE forward first."))
+    }
+    :tell_rear(act) => {
+      notices.push(felt(:rear, rear_effort(act, is_steered: horse.head is :left | :right)))
+      notices.push(felt(:head, "You can't reach the hind legs from here. WRIGGLE back first."))
+    }
+    :wait => {}
+  }
+
+  if horse.mark != before.mark {
+    notices.push(seen("Custard trots to the {horse.mark.name}."))
+    notices.push(underfoot("The floorboards slide by."))
+  }
+
+  if horse.head == :neigh { notices.push(heard("Up ahead, your own head is neighing.")) }
+  notices
+}
+
+table head_effort(act: HeadAct, is_pushed: Bool) -> Str {
+  :still  | false => "You face the front and keep still."
+  :still  | true  => "You plant the front hooves. Something goes on bumping you from behind."
+  :left   | false => "You lean left and paw the boards, but nothing is pushing from behind."
+  :right  | false => "You lean right and paw the boards, but nothing is pushing from behind."
+  :left   | true  => "You steer left."
+  :right  | true  => "You steer right."
+  :nod    | _     => "You start nodding. The eyelashes swing."
+  :shake  | _     => "You start shaking your head. The ears follow a moment later."
+  :neigh  | _     => "You work the neighing bellows. It buzzes in your teeth."
+  :bite   | _     => "You pull the jaw string, and the big wooden teeth start snapping."
+  :nuzzle | _     => "You put out your nose, where the velvet has been patted bald."
+  :bow    | _     => "You cross the front hooves and sink into a bow, peering up through the mouth."
+}
+
+table rear_effort(act: RearAct, is_steered: Bool) -> Str {
+  :still | _     => "You put both hooves down and leave them there."
+  :trot  | false => "You start trotting. With nobody steering, it's on the spot."
+  :trot  | true  => "You start trotting."
+  :dance | _     => "You start to dance. The trousers seem to know the steps."
+  :kick  | _     => "You start kicking out behind you, on trust."
+  :sit   | _     => "You sit. It's the first rest your back has had."
+  :swish | _     => "You find the tail string and set it swishing."
+}
+
+// Len chalked the floor years ago, so that the rear would know where it was.
+table boards(mark: Mark) -> Str {
+  :gate     => "drips of green paint, and GATE in Len's chalk"
+  :pump     => "an old damp stain, and PUMP in Len's chalk"
+  :trapdoor => "two hinges and a ring, and TRAPDOOR in Len's chalk"
+  :haystack => "wisps of straw, and HAYSTACK in Len's chalk"
+  :tower    => "trodden-in glitter, and TOWER in Len's chalk"
+}
+
+// The line that ends each turn. It never says what the other end is doing: remembering is the game.
+pub fn bearings(horse: Horse) -> List<Notice> {
+  stage = Mark.all.map(mark => if mark == horse.mark { "<{mark.name}>" } else { "{mark.name}" })
+  [
+    seen("[HEAD, {horse.head.doing}] {stage.join(" - ")}"),
+    underfoot("[REAR, {horse.rear.doing}] {boards(horse.mark)}"),
+  ]
+}

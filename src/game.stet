@@ -1,0 +1,60 @@
+// Turns each typed line into the paragraphs that answer it.
+import ./costume
+import ./horse { Command, Horse }
+import ./senses { Notice, noticed }
+import ./typing
+
+// In all of the game's prose, a line that's indented by two spaces continues the one above.
+const prologue = """
+  BOTH ENDS OF THE HORSE
+
+  For forty years Custard, the horse in the Little Marrow pantomime, has been Maud Pargeter in front
+    and Len Pargeter behind. Tonight they are in row three in their good coats, about to watch it
+    for the first time. The other replacement has mumps. You are the whole horse.
+
+  MAUD: You can see everything from the head, but you won't hear a thing.
+  LEN: You get every cue at the back. And a good view of the floor.
+  MAUD: And it's an old costume, it's got into habits. Whichever end you leave, it'll carry on with
+    what you last told it.
+  LEN: Same as we did.
+  """
+
+const help = """
+  In the head: LEFT, RIGHT, NOD, SHAKE, NEIGH, BITE, NUZZLE, BOW, STOP.
+  In the rear: TROT, DANCE, KICK, SIT, SWISH, STOP.
+  Anywhere: WRIGGLE (or W) to change ends, WAIT (or an empty line), HELP, QUIT.
+  Custard travels while the rear trots and the head steers. From left to right he passes the gate,
+    the pump, the trapdoor, the haystack and the tower. The play moves on with every command.
+  """
+
+pub type Game { horse: Horse = Horse {}, has_quit: Bool = false }
+
+pub fn Game.new() -> Game { Game {} }
+
+pub fn Game.is_over(self) -> Bool { @has_quit }
+
+pub fn Game.start(self) -> List<Text> { ["{prologue}", "{help}"] + @tell([]) }
+
+pub fn Game.answer(edit self, line: Str) -> List<Text> {
+  match typing.understand(line, @horse.occupied) {
+    :act(command) => @play(command)
+    :help => ["{help}"] + @tell([])
+    :unclear(doubt) => [doubt.reply]
+    :quit => @leave()
+  }
+}
+
+pub fn Game.leave(edit self) -> List<Text> {
+  @has_quit = true
+  ["You unbutton the horse and climb out."]
+}
+
+fn Game.play(edit self, command: Command) -> List<Text> {
+  before = @horse
+  @horse = @horse.after(command)
+  @tell(costume.sensations(before, command, @horse))
+}
+
+fn Game.tell(self, notices: [Notice]) -> List<Text> {
+  noticed(notices + costume.bearings(@horse), @horse.occupied)
+}
