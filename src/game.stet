@@ -1,7 +1,9 @@
 // Turns each typed line into the paragraphs that answer it.
 import ./costume
-import ./horse { Command, Horse }
+import ./horse { Command }
+import ./performance { Performance }
 import ./senses { Notice, noticed }
+import ./stage
 import ./typing
 
 // In all of the game's prose, a line that's indented by two spaces continues the one above.
@@ -27,16 +29,19 @@ const help = """
     the pump, the trapdoor, the haystack and the tower. The play moves on with every command.
   """
 
-pub type Game { horse: Horse = Horse {}, has_quit: Bool = false }
+pub type Game { show: Performance, has_quit: Bool = false }
 
-pub fn Game.new() -> Game { Game {} }
+pub fn Game.new() -> Game { Game { show: Performance.new() } }
 
-pub fn Game.is_over(self) -> Bool { @has_quit }
+pub fn Game.is_over(self) -> Bool { @has_quit or @show.cue is none }
 
-pub fn Game.start(self) -> List<Text> { ["{prologue}", "{help}"] + @tell([]) }
+// The curtain goes up by itself, so the first command already has a cue to answer.
+pub fn Game.start(edit self) -> List<Text> { ["{prologue}", "{help}"] + @play(:wait) }
 
 pub fn Game.answer(edit self, line: Str) -> List<Text> {
-  match typing.understand(line, @horse.occupied) {
+  require not @is_over()
+
+  match typing.understand(line, @show.horse.occupied) {
     :act(command) => @play(command)
     :help => ["{help}"] + @tell([])
     :unclear(doubt) => [doubt.reply]
@@ -50,11 +55,12 @@ pub fn Game.leave(edit self) -> List<Text> {
 }
 
 fn Game.play(edit self, command: Command) -> List<Text> {
-  before = @horse
-  @horse = @horse.after(command)
-  @tell(costume.sensations(before, command, @horse))
+  before = @show.horse
+  turn = @show.play(command)
+  @tell(costume.sensations(before, command, @show.horse) + stage.happenings(turn))
 }
 
 fn Game.tell(self, notices: [Notice]) -> List<Text> {
-  noticed(notices + costume.bearings(@horse), @horse.occupied)
+  bearings: List<Notice> = if @is_over() { [] } else { costume.bearings(@show.horse) }
+  noticed(notices + bearings, @show.horse.occupied)
 }

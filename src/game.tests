@@ -1,0 +1,30 @@
+// Plays commands that are separated by commas, and returns the answer to the last.
+fn Game.type_in(edit self, lines: Str) -> Text {
+  var answer = ""
+  for line in lines.split(',') { answer = @answer(line).join("\n") }
+  answer
+}
+
+fn started() -> Game {
+  var game = Game.new()
+  _ = game.start()
+  game
+}
+
+const scene_one = "trot, wriggle, right, wait"
+
+test "the same beat is a sight in the head and a sound in the rear" {
+  var watching = started(), listening = started()
+  sight = watching.type_in("{scene_one}, stop")
+  sound = listening.type_in("{scene_one}, wriggle")
+  expect sight.contains("The lights turn green") and not sight.contains("Nod if you did")
+  expect sound.contains("Nod if you did") and not sound.contains("The lights turn green")
+}
+
+test "help and nonsense cost nothing, but an order for the wrong end costs a beat" {
+  var game = started()
+  _ = game.type_in("help, xyzzy, steer")
+  expect game.show == started().show
+  expect game.type_in("neigh").contains("You can't reach the head")
+  expect game.show.calls == 2 and game.show.horse == started().show.horse
+}

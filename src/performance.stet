@@ -1,0 +1,47 @@
+// Where the play has got to, and how one command moves it on.
+import ./cues { Cue }
+import ./horse { Command, Horse }
+
+pub type Performance {
+  pub readonly horse: Horse = Horse {},
+  pub readonly cue: Cue? = Cue.entrance,  // This is none once the curtain is down.
+  pub readonly calls: Int = 0,            // How many times the cast has given this cue.
+}
+  claim 0 <= @calls <= if @cue is some(cue) { cue.patience } else { 0 }
+
+// `called` counts from 0, which is the cue as it's written. The rest are the cast's ad libs.
+pub type Progress = called(Int) | managed | covered
+
+// What one command led to.
+pub data Turn { cue: Cue, progress: Progress }
+
+pub fn Performance.new() -> Performance { Performance {} }
+
+pub fn Performance.play(edit self, command: Command) -> Turn {
+  require @cue is not none
+
+  // The play never touches the horse's instructions. Only the actor does.
+  claim @horse == (old @horse).after(command)
+
+  cue = @cue else panic("the curtain is down")
+  @horse = @horse.after(command)
+
+  // A cue can't be met before it's given, so there's a free beat after each to get ready in.
+  progress: Progress = if @calls > 0 and cue.is_met(@horse) {
+    :managed
+  } else if @calls < cue.patience {
+    :called(@calls)
+  } else {
+    :covered
+  }
+
+  match progress {
+    :called(_) => @calls += 1
+    :managed | :covered => {
+      @cue = cue.next()
+      @calls = 0
+    }
+  }
+
+  Turn { cue, progress }
+}

@@ -1,0 +1,112 @@
+// Scene Two: two questions that only the rear can hear, and only the head can answer.
+import /src/script { Beat, Passage }
+
+pub fn witness() -> Passage {
+  calls: List<Beat> = [
+    Beat {
+      seen: """
+        The lights turn green, and on slinks Baron Grudge, by day the vicar, with a tray of candles.
+          The Dame takes you by the bridle and asks you something important. It has a lot of teeth
+          in it.
+        """,
+      heard: """
+        Three low chords. Booing.
+        BARON GRUDGE: Candles! Candles! Only nine pounds each, now that there's no moon!
+        DAME: How very handy for you. Custard, you were out in the paddock last night. Did you see
+          who took it? Nod if you did.
+        """,
+    },
+    Beat {
+      seen: "The Dame asks it again, larger. It's a question, and she has hopes of the answer.",
+      heard: "DAME: I said, did you SEE who TOOK the MOON? A nod will do.",
+    },
+    Beat {
+      seen: "The Dame taps her ear, and points firmly at your hindquarters.",
+      heard: "BARON: The brute saw nothing. If he had, he would nod.",
+    },
+    Beat {
+      seen: "Behind the Dame, Posy is going over something to herself, counting on her fingers.",
+      heard: "PIP: Nod, Custard. It's the end with the ears.",
+    },
+    Beat {
+      seen: "All along the front row, small heads are going up and down at you.",
+      heard: "A CHILD AT THE FRONT: Why won't he nod? Is he broken?",
+    },
+  ]
+
+  Passage {
+    calls,
+    managed: Beat {
+      seen: """
+        The Dame wheels round and points at the Baron, who has silver glitter all down his cloak. He
+          smooths his moustache and starts toward you, with a question of his own.
+        """,
+      heard: """
+        DAME: He did! And was it a long thin streak of misery with a tray?
+        EVERYONE: YES!
+        BARON: What an agreeable animal. I wonder what else he'll agree to.
+        """,
+    },
+    covered: Beat {
+      seen: "The Dame puts her ear to your mouth, reels back, and points at the Baron.",
+      heard: """
+        DAME: What's that? You won't speak without a solicitor? But between ourselves it was the
+          Baron? Well, I never!
+        """,
+    },
+  }
+}
+
+pub fn offer() -> Passage {
+  calls: List<Beat> = [
+    Beat {
+      seen: "The Baron holds out a sugar lump and asks you something, with a lovely smile.",
+      heard: """
+        BARON: Such a clever horse is wasted here. Come and work for me, Custard. I have an opening
+          at my glue factory. It's at the top of a large vat.
+        PIP: No, Custard! Shake your head!
+        """,
+    },
+    Beat {
+      seen: "A second sugar lump. The Baron really does seem very nice.",
+      heard: "BARON: It's a position you would stick with. You wouldn't shake your head at that?",
+    },
+    Beat {
+      seen: "The Baron has got out a tape measure, and is taking an interest in your hooves.",
+      heard: "DAME: Shake your head, you great pudding, he means to make you into envelopes!",
+    },
+    Beat {
+      seen: "A boy in the second row is standing on his chair, scarlet, shouting one short word.",
+      heard: "EVERYONE: NO! NO! SHAKE YOUR HEAD!",
+    },
+    Beat {
+      seen: "The Baron unrolls a contract. Behind him, Posy's plaits are flying from side to side.",
+      heard: "BARON: Unless I have a shake of the head, I shall take it as settled. Going, going...",
+    },
+  ]
+
+  Passage {
+    calls,
+    managed: Beat {
+      seen: """
+        Your ear catches the Baron across the moustache. He shakes a fist at you, then at the
+          audience, and sweeps off, patting a big gold key on his belt.
+        """,
+      heard: """
+        A soft slap, as of felt on vicar.
+        BARON: Then sit in the dark! The moon is locked in my tower, and I have the only key!
+        DAME: He does tell us a lot, doesn't he?
+        """,
+    },
+    covered: Beat {
+      seen: """
+        The Dame takes you by both ears and shakes your head for you. The Baron sweeps off, patting
+          a big gold key on his belt.
+        """,
+      heard: """
+        DAME: He's speechless with disgust. I'll do it for him. There!
+        BARON: Then sit in the dark! The moon is locked in my tower, and I have the only key!
+        """,
+    },
+  }
+}

@@ -1,0 +1,18 @@
+// The Stolen Moon, a pantomime. Every beat is written twice: as it looks, and as it sounds.
+import ./cues { Cue }
+import ./play/green
+import ./play/inquiry
+
+pub data Beat { seen: Text, heard: Text }
+
+// There's one call for each beat of the cue's patience. The actor may have only just wriggled back,
+// so every call has to say what's wanted.
+pub data Passage { calls: List<Beat>, managed: Beat, covered: Beat }
+
+pub fn passage(cue: Cue) -> Passage {
+  match cue {
+    :entrance => green.entrance()
+    :witness => inquiry.witness()
+    :offer => inquiry.offer()
+  }
+}

@@ -1,0 +1,26 @@
+// Everything that there is to notice of the play in one turn, from either end.
+import ./performance { Turn }
+import ./script { Beat }
+import ./senses { Notice, felt, heard, seen }
+
+pub fn happenings(turn: Turn) -> List<Notice> {
+  var notices = List<Notice>()
+  if turn.progress == :called(0) and turn.cue.opens_scene() {
+    // The actor knows the running order, and either end can tell that the scene has changed.
+    heading = "--- Scene {turn.cue.scene.number}: {turn.cue.scene.title} ---"
+    notices += [felt(:head, heading), felt(:rear, heading)]
+  }
+
+  notices + both_ways(scripted(turn))
+}
+
+fn scripted(turn: Turn) -> Beat {
+  passage = script.passage(turn.cue)
+  match turn.progress {
+    :called(call) => passage.calls[call]
+    :managed => passage.managed
+    :covered => passage.covered
+  }
+}
+
+fn both_ways(beat: Beat) -> List<Notice> { [seen(beat.seen), heard(beat.heard)] }
