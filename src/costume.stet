@@ -65,10 +65,9 @@ table boards(mark: Mark) -> Str {
 }
 
 // The line that ends each turn. It never says what the other end is doing: remembering is the game.
-pub fn bearings(horse: Horse) -> List<Notice> {
-  stage = Mark.all.map(mark => if mark == horse.mark { "<{mark.name}>" } else { "{mark.name}" })
+pub fn bearings(horse: Horse, view: Str) -> List<Notice> {
   [
-    seen("[HEAD, {horse.head.doing}] {stage.join(" - ")}"),
+    seen("[HEAD, {horse.head.doing}] {view}"),
     underfoot("[REAR, {horse.rear.doing}] {boards(horse.mark)}"),
   ]
 }

@@ -1,9 +1,10 @@
 // What the play asks of the horse, in order. The words are in script.stet.
-import ./horse { Horse }
+import ./horse { Horse, Mark }
 
 pub table Scene | number: Str | title: Str {
   green         | "One"       | "The Village Green, Without a Moon"
   inquiry       | "Two"       | "The Only Witness"
+  fair          | "Three"     | "The Candlemas Fair"
 }
 
 // `patience` is how many beats the horse can get wrong before the cast covers for it.
@@ -11,16 +12,34 @@ pub table Cue | scene: Scene | patience: Int {
   entrance    | :green       | 7
   witness     | :inquiry     | 5
   offer       | :inquiry     | 5
+  hornpipe    | :fair        | 6
+  key         | :fair        | 10
 }
 
 pub fn Cue.next(self) -> Cue? { Cue.all.get(Int(self) + 1) }
 
 pub fn Cue.opens_scene(self) -> Bool { Cue.all.first_where(cue => cue.scene == @scene) == self }
 
-pub fn Cue.is_met(self, horse: Horse) -> Bool {
+// Where the horse will have to go, if it's at `mark` when the cue is first given.
+pub fn Cue.spot(self, mark: Mark) -> Mark? {
   match self {
-    :entrance => horse.mark == :trapdoor
+    :entrance => :trapdoor
+    :key => if mark is :gate | :pump { :haystack } else { :pump }
+    :witness | :offer | :hornpipe => none
+  }
+}
+
+pub fn Cue.is_met(self, horse: Horse, spot: Mark?) -> Bool {
+  (spot is none or spot == horse.mark) and @likes(horse)
+}
+
+// Whether both ends are doing what the cue asks for, wherever they're doing it.
+fn Cue.likes(self, horse: Horse) -> Bool {
+  match self {
+    :entrance => true
     :witness => horse.head == :nod
     :offer => horse.head == :shake
+    :hornpipe => horse.head == :neigh and horse.rear == :dance
+    :key => horse.head == :bite
   }
 }

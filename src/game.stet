@@ -61,6 +61,7 @@ fn Game.play(edit self, command: Command) -> List<Text> {
 }
 
 fn Game.tell(self, notices: [Notice]) -> List<Text> {
-  bearings: List<Notice> = if @is_over() { [] } else { costume.bearings(@show.horse) }
-  noticed(notices + bearings, @show.horse.occupied)
+  horse = @show.horse
+  bearings: List<Notice> = if @is_over() { [] } else { costume.bearings(horse, stage.view(@show)) }
+  noticed(notices + bearings, horse.occupied)
 }

@@ -12,6 +12,7 @@ fn started() -> Game {
 }
 
 const scene_one = "trot, wriggle, right, wait"
+const scene_two = "stop, nod, stop, shake"
 
 test "the same beat is a sight in the head and a sound in the rear" {
   var watching = started(), listening = started()
@@ -27,4 +28,10 @@ test "help and nonsense cost nothing, but an order for the wrong end costs a bea
   expect game.show == started().show
   expect game.type_in("neigh").contains("You can't reach the head")
   expect game.show.calls == 2 and game.show.horse == started().show.horse
+}
+
+test "the head is shown where the key is" {
+  var game = started()
+  answer = game.type_in("{scene_one}, {scene_two}, wriggle, dance, wriggle, neigh, stop")
+  expect answer.ends_with("gate - pump (key) - <trapdoor> - haystack - tower")
 }

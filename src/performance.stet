@@ -1,11 +1,12 @@
 // Where the play has got to, and how one command moves it on.
 import ./cues { Cue }
-import ./horse { Command, Horse }
+import ./horse { Command, Horse, Mark }
 
 pub type Performance {
   pub readonly horse: Horse = Horse {},
   pub readonly cue: Cue? = Cue.entrance,  // This is none once the curtain is down.
   pub readonly calls: Int = 0,            // How many times the cast has given this cue.
+  pub readonly spot: Mark? = none,        // Where the cue wants the horse, if it matters.
 }
   claim 0 <= @calls <= if @cue is some(cue) { cue.patience } else { 0 }
 
@@ -13,7 +14,7 @@ pub type Performance {
 pub type Progress = called(Int) | managed | covered
 
 // What one command led to.
-pub data Turn { cue: Cue, progress: Progress }
+pub data Turn { cue: Cue, spot: Mark?, progress: Progress }
 
 pub fn Performance.new() -> Performance { Performance {} }
 
@@ -25,9 +26,11 @@ pub fn Performance.play(edit self, command: Command) -> Turn {
 
   cue = @cue else panic("the curtain is down")
   @horse = @horse.after(command)
+  if @calls == 0 { @spot = cue.spot(@horse.mark) }
+  spot = @spot
 
   // A cue can't be met before it's given, so there's a free beat after each to get ready in.
-  progress: Progress = if @calls > 0 and cue.is_met(@horse) {
+  progress: Progress = if @calls > 0 and cue.is_met(@horse, spot) {
     :managed
   } else if @calls < cue.patience {
     :called(@calls)
@@ -40,8 +43,9 @@ pub fn Performance.play(edit self, command: Command) -> Turn {
     :managed | :covered => {
       @cue = cue.next()
       @calls = 0
+      @spot = none
     }
   }
 
-  Turn { cue, progress }
+  Turn { cue, spot, progress }
 }

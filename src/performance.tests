@@ -1,4 +1,6 @@
-fn waiting_for(cue: Cue, horse: Horse) -> Performance { Performance { cue, horse, calls: 1 } }
+fn waiting_for(cue: Cue, horse: Horse) -> Performance {
+  Performance { cue, horse, calls: 1, spot: cue.spot(horse.mark) }
+}
 
 test "a cue isn't met until it has been given" {
   var show = Performance { cue: :witness, horse: Horse { head: :nod } }
@@ -23,4 +25,19 @@ test "the last beat is still in time" {
   var show = waiting_for(:witness, Horse { occupied: :head })
   for _ in 1..5 { _ = show.play(:wait) }
   expect show.play(:tell_head(:nod)).progress == :managed
+}
+
+test "the hornpipe takes both ends at once" {
+  var show = waiting_for(:hornpipe, Horse {})
+  expect show.play(:tell_rear(:dance)).progress == :called(1)
+  _ = show.play(:wriggle)
+  expect show.play(:tell_head(:neigh)).progress == :managed
+}
+
+test "the key is hung away from the horse, and stays where it was hung" {
+  mark = each(Mark.all)
+  var show = Performance { cue: :key, horse: Horse { head: :bite, mark } }
+  spot = show.play(:wait).spot
+  expect spot is not none and spot != mark
+  expect show.play(:wait) == Turn { cue: :key, spot, progress: :called(1) }
 }

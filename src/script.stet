@@ -1,5 +1,7 @@
 // The Stolen Moon, a pantomime. Every beat is written twice: as it looks, and as it sounds.
 import ./cues { Cue }
+import ./horse { Mark }
+import ./play/fair
 import ./play/green
 import ./play/inquiry
 
@@ -9,10 +11,12 @@ pub data Beat { seen: Text, heard: Text }
 // so every call has to say what's wanted.
 pub data Passage { calls: List<Beat>, managed: Beat, covered: Beat }
 
-pub fn passage(cue: Cue) -> Passage {
+pub fn passage(cue: Cue, spot: Mark?) -> Passage {
   match cue {
     :entrance => green.entrance()
     :witness => inquiry.witness()
     :offer => inquiry.offer()
+    :hornpipe => fair.hornpipe()
+    :key => fair.key(spot else panic("the key is always hung somewhere"))
   }
 }

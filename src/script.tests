@@ -1,17 +1,29 @@
 import ./cues { Cue }
 
-table key_word(cue: Cue) -> Str {
+table key_words(cue: Cue) -> Str {
   :entrance => "trapdoor"
   :witness  => "nod"
   :offer    => "shake"
+  :hornpipe => "dance neigh"
+  :key      => "bite"
 }
+
+fn beats(passage: Passage) -> List<Beat> { passage.calls + [passage.managed, passage.covered] }
 
 test "the cast has something to say for every beat of its patience" {
   cue = each(Cue.all)
-  expect passage(cue).calls.size == cue.patience
+  expect passage(cue, :pump).calls.size == cue.patience
 }
 
 test "whenever the actor wriggles back, the cue can be heard" {
   cue = each(Cue.all)
-  for call in passage(cue).calls { expect call.heard.lower_ascii().contains(key_word(cue)) }
+  for call in passage(cue, :pump).calls {
+    for word in key_words(cue).words() { expect call.heard.lower_ascii().contains(word) }
+  }
+}
+
+test "a spot that has to be seen is never heard" {
+  cue = each(Cue.all)
+  expect beats(passage(cue, :pump)).map(beat => beat.heard)
+    == beats(passage(cue, each(Mark.all))).map(beat => beat.heard)
 }

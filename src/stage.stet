@@ -1,5 +1,6 @@
 // Everything that there is to notice of the play in one turn, from either end.
-import ./performance { Turn }
+import ./horse { Mark }
+import ./performance { Performance, Turn }
 import ./script { Beat }
 import ./senses { Notice, felt, heard, seen }
 
@@ -15,7 +16,7 @@ pub fn happenings(turn: Turn) -> List<Notice> {
 }
 
 fn scripted(turn: Turn) -> Beat {
-  passage = script.passage(turn.cue)
+  passage = script.passage(turn.cue, turn.spot)
   match turn.progress {
     :called(call) => passage.calls[call]
     :managed => passage.managed
@@ -24,3 +25,18 @@ fn scripted(turn: Turn) -> Beat {
 }
 
 fn both_ways(beat: Beat) -> List<Notice> { [seen(beat.seen), heard(beat.heard)] }
+
+// The stage from left to right as the head sees it, with the horse's place in angle brackets.
+pub fn view(show: Performance) -> Text {
+  Mark.all
+    .map(mark => {
+      place = if show.spot == mark and show.cue == :key {
+        "{mark.name} (key)"
+      } else {
+        "{mark.name}"
+      }
+
+      if mark == show.horse.mark { "<{place}>" } else { place }
+    })
+    .join(" - ")
+}
