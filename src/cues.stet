@@ -5,6 +5,7 @@ pub table Scene | number: Str | title: Str {
   green         | "One"       | "The Village Green, Without a Moon"
   inquiry       | "Two"       | "The Only Witness"
   fair          | "Three"     | "The Candlemas Fair"
+  siege         | "Four"      | "The Baron's Tower"
 }
 
 // `patience` is how many beats the horse can get wrong before the cast covers for it.
@@ -14,6 +15,8 @@ pub table Cue | scene: Scene | patience: Int {
   offer       | :inquiry     | 5
   hornpipe    | :fair        | 6
   key         | :fair        | 10
+  door        | :siege       | 11
+  tunnel      | :siege       | 9
 }
 
 pub fn Cue.next(self) -> Cue? { Cue.all.get(Int(self) + 1) }
@@ -23,7 +26,8 @@ pub fn Cue.opens_scene(self) -> Bool { Cue.all.first_where(cue => cue.scene == @
 // Where the horse will have to go, if it's at `mark` when the cue is first given.
 pub fn Cue.spot(self, mark: Mark) -> Mark? {
   match self {
-    :entrance => :trapdoor
+    :entrance | :tunnel => :trapdoor
+    :door => :tower
     :key => if mark is :gate | :pump { :haystack } else { :pump }
     :witness | :offer | :hornpipe => none
   }
@@ -41,5 +45,7 @@ fn Cue.likes(self, horse: Horse) -> Bool {
     :offer => horse.head == :shake
     :hornpipe => horse.head == :neigh and horse.rear == :dance
     :key => horse.head == :bite
+    :door => horse.rear == :kick
+    :tunnel => horse.rear == :sit
   }
 }

@@ -41,3 +41,16 @@ test "the key is hung away from the horse, and stays where it was hung" {
   expect spot is not none and spot != mark
   expect show.play(:wait) == Turn { cue: :key, spot, progress: :called(1) }
 }
+
+test "a kick opens the door only at the tower" {
+  mark = each(Mark.all)
+  var show = waiting_for(:door, Horse { mark })
+  expect (show.play(:tell_rear(:kick)).progress == :managed) == (mark == :tower)
+}
+
+test "the rear can find the trapdoor by itself, if the head was left steering" {
+  var show = waiting_for(:tunnel, Horse { head: :left, mark: :tower })
+  _ = show.play(:tell_rear(:trot))
+  expect show.play(:wait).progress == :called(2)
+  expect show.play(:tell_rear(:sit)).progress == :managed
+}

@@ -4,6 +4,7 @@ import ./horse { Mark }
 import ./play/fair
 import ./play/green
 import ./play/inquiry
+import ./play/siege
 
 pub data Beat { seen: Text, heard: Text }
 
@@ -18,5 +19,7 @@ pub fn passage(cue: Cue, spot: Mark?) -> Passage {
     :offer => inquiry.offer()
     :hornpipe => fair.hornpipe()
     :key => fair.key(spot else panic("the key is always hung somewhere"))
+    :door => siege.door()
+    :tunnel => siege.tunnel()
   }
 }

@@ -6,6 +6,8 @@ table key_words(cue: Cue) -> Str {
   :offer    => "shake"
   :hornpipe => "dance neigh"
   :key      => "bite"
+  :door     => "tower kick"
+  :tunnel   => "trapdoor sit"
 }
 
 fn beats(passage: Passage) -> List<Beat> { passage.calls + [passage.managed, passage.covered] }
