@@ -6,10 +6,12 @@ pub table Scene | number: Str | title: Str {
   inquiry       | "Two"       | "The Only Witness"
   fair          | "Three"     | "The Candlemas Fair"
   siege         | "Four"      | "The Baron's Tower"
+  moonrise      | "Five"      | "Calling the Moon"
 }
 
 // `patience` is how many beats the horse can get wrong before the cast covers for it.
-pub table Cue | scene: Scene | patience: Int {
+// `hold` is how many it has to get right, before the one that finishes the job.
+pub table Cue | scene: Scene | patience: Int | hold: Int = 0 {
   entrance    | :green       | 7
   witness     | :inquiry     | 5
   offer       | :inquiry     | 5
@@ -17,6 +19,7 @@ pub table Cue | scene: Scene | patience: Int {
   key         | :fair        | 10
   door        | :siege       | 11
   tunnel      | :siege       | 9
+  speech      | :moonrise    | 12            | 2
 }
 
 pub fn Cue.next(self) -> Cue? { Cue.all.get(Int(self) + 1) }
@@ -29,6 +32,7 @@ pub fn Cue.spot(self, mark: Mark) -> Mark? {
     :entrance | :tunnel => :trapdoor
     :door => :tower
     :key => if mark is :gate | :pump { :haystack } else { :pump }
+    :speech => if mark is :gate | :pump { :tower } else { :gate }
     :witness | :offer | :hornpipe => none
   }
 }
@@ -47,5 +51,6 @@ fn Cue.likes(self, horse: Horse) -> Bool {
     :key => horse.head == :bite
     :door => horse.rear == :kick
     :tunnel => horse.rear == :sit
+    :speech => horse.head is :still | :nuzzle | :bow and horse.rear is :still | :sit
   }
 }

@@ -6,12 +6,14 @@ pub type Performance {
   pub readonly horse: Horse = Horse {},
   pub readonly cue: Cue? = Cue.entrance,  // This is none once the curtain is down.
   pub readonly calls: Int = 0,            // How many times the cast has given this cue.
+  pub readonly held: Int = 0,             // How many beats of its hold the horse has done.
   pub readonly spot: Mark? = none,        // Where the cue wants the horse, if it matters.
 }
   claim 0 <= @calls <= if @cue is some(cue) { cue.patience } else { 0 }
+  claim 0 <= @held <= if @cue is some(cue) and @calls > 0 { cue.hold } else { 0 }
 
 // `called` counts from 0, which is the cue as it's written. The rest are the cast's ad libs.
-pub type Progress = called(Int) | managed | covered
+pub type Progress = called(Int) | holding(Int) | managed | covered
 
 // What one command led to.
 pub data Turn { cue: Cue, spot: Mark?, progress: Progress }
@@ -31,7 +33,7 @@ pub fn Performance.play(edit self, command: Command) -> Turn {
 
   // A cue can't be met before it's given, so there's a free beat after each to get ready in.
   progress: Progress = if @calls > 0 and cue.is_met(@horse, spot) {
-    :managed
+    if @held < cue.hold { :holding(@held) } else { :managed }
   } else if @calls < cue.patience {
     :called(@calls)
   } else {
@@ -40,9 +42,11 @@ pub fn Performance.play(edit self, command: Command) -> Turn {
 
   match progress {
     :called(_) => @calls += 1
+    :holding(_) => @held += 1
     :managed | :covered => {
       @cue = cue.next()
       @calls = 0
+      @held = 0
       @spot = none
     }
   }

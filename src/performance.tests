@@ -54,3 +54,34 @@ test "the rear can find the trapdoor by itself, if the head was left steering" {
   expect show.play(:wait).progress == :called(2)
   expect show.play(:tell_rear(:sit)).progress == :managed
 }
+
+fn beside_posy(horse: Horse) -> Performance {
+  Performance { cue: :speech, horse, calls: 1, spot: horse.mark }
+}
+
+test "Posy finds her lines after three quiet beats" {
+  var show = beside_posy(Horse { head: each(:still, :nuzzle, :bow), rear: each(:still, :sit) })
+  expect show.play(:wait).progress == :holding(0)
+  expect show.play(:wriggle).progress == :holding(1)
+  expect show.play(:wait).progress == :managed
+}
+
+test "a still head is no help while the hind legs are trotting" {
+  var show = beside_posy(Horse { occupied: :head, rear: :trot })
+  expect show.play(:wait).progress == :called(1)
+  expect show.play(:wriggle).progress == :called(2)
+  expect show.play(:tell_rear(:still)).progress == :holding(0)
+}
+
+test "a fidget doesn't take back the comfort that she has had" {
+  var show = beside_posy(Horse {})
+  expect show.play(:wait).progress == :holding(0)
+  expect show.play(:tell_rear(:swish)).progress == :called(1)
+  expect show.play(:tell_rear(:still)).progress == :holding(1)
+}
+
+test "the horse has to come to her, and if it doesn't she's helped anyway" {
+  var show = Performance { cue: :speech, horse: Horse { mark: each(Mark.all) } }
+  for call in 0..12 { expect show.play(:wait).progress == :called(call) }
+  expect show.play(:wait).progress == :covered
+}

@@ -4,13 +4,14 @@ import ./horse { Mark }
 import ./play/fair
 import ./play/green
 import ./play/inquiry
+import ./play/moonrise
 import ./play/siege
 
 pub data Beat { seen: Text, heard: Text }
 
 // There's one call for each beat of the cue's patience. The actor may have only just wriggled back,
-// so every call has to say what's wanted.
-pub data Passage { calls: List<Beat>, managed: Beat, covered: Beat }
+// so every call has to say what's wanted. `holding` has a beat for each of the cue's hold.
+pub data Passage { calls: List<Beat>, holding: List<Beat> = [], managed: Beat, covered: Beat }
 
 pub fn passage(cue: Cue, spot: Mark?) -> Passage {
   match cue {
@@ -21,5 +22,6 @@ pub fn passage(cue: Cue, spot: Mark?) -> Passage {
     :key => fair.key(spot else panic("the key is always hung somewhere"))
     :door => siege.door()
     :tunnel => siege.tunnel()
+    :speech => moonrise.speech(spot else panic("Posy always stands somewhere"))
   }
 }

@@ -8,13 +8,17 @@ table key_words(cue: Cue) -> Str {
   :key      => "bite"
   :door     => "tower kick"
   :tunnel   => "trapdoor sit"
+  :speech   => "stand quietly"
 }
 
-fn beats(passage: Passage) -> List<Beat> { passage.calls + [passage.managed, passage.covered] }
+fn beats(passage: Passage) -> List<Beat> {
+  passage.calls + passage.holding + [passage.managed, passage.covered]
+}
 
-test "the cast has something to say for every beat of its patience" {
+test "the cast has something to say for every beat of a cue" {
   cue = each(Cue.all)
   expect passage(cue, :pump).calls.size == cue.patience
+  expect passage(cue, :pump).holding.size == cue.hold
 }
 
 test "whenever the actor wriggles back, the cue can be heard" {
