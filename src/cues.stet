@@ -7,6 +7,7 @@ pub table Scene | number: Str | title: Str {
   fair          | "Three"     | "The Candlemas Fair"
   siege         | "Four"      | "The Baron's Tower"
   moonrise      | "Five"      | "Calling the Moon"
+  finale        | "Six"       | "The Green Again, With Moon"
 }
 
 // `patience` is how many beats the horse can get wrong before the cast covers for it.
@@ -20,6 +21,8 @@ pub table Cue | scene: Scene | patience: Int | hold: Int = 0 {
   door        | :siege       | 11
   tunnel      | :siege       | 9
   speech      | :moonrise    | 12            | 2
+  polka       | :finale      | 5
+  bow         | :finale      | 6
 }
 
 pub fn Cue.next(self) -> Cue? { Cue.all.get(Int(self) + 1) }
@@ -33,7 +36,7 @@ pub fn Cue.spot(self, mark: Mark) -> Mark? {
     :door => :tower
     :key => if mark is :gate | :pump { :haystack } else { :pump }
     :speech => if mark is :gate | :pump { :tower } else { :gate }
-    :witness | :offer | :hornpipe => none
+    :witness | :offer | :hornpipe | :polka | :bow => none
   }
 }
 
@@ -52,5 +55,7 @@ fn Cue.likes(self, horse: Horse) -> Bool {
     :door => horse.rear == :kick
     :tunnel => horse.rear == :sit
     :speech => horse.head is :still | :nuzzle | :bow and horse.rear is :still | :sit
+    :polka => horse.rear == :dance
+    :bow => horse.head == :bow
   }
 }

@@ -13,6 +13,11 @@ fn started() -> Game {
 
 const scene_one = "trot, wriggle, right, wait"
 const scene_two = "stop, nod, stop, shake"
+const scene_three = "wriggle, dance, wriggle, neigh, stop, wriggle, trot, wriggle, left, bite"
+const scene_four = "right, wait, wait, stop, wriggle, kick, trot, wriggle, left, wait, stop, w, sit"
+const scene_five = "trot, wriggle, left, wait, nuzzle, wriggle, stop, wait, wait"
+const scene_six = "wait, dance, stop, wriggle, bow"
+const flawless = "{scene_one},{scene_two},{scene_three},{scene_four},{scene_five},{scene_six}"
 
 test "the same beat is a sight in the head and a sound in the rear" {
   var watching = started(), listening = started()
@@ -34,4 +39,10 @@ test "the head is shown where the key is" {
   var game = started()
   answer = game.type_in("{scene_one}, {scene_two}, wriggle, dance, wriggle, neigh, stop")
   expect answer.ends_with("gate - pump (key) - <trapdoor> - haystack - tower")
+}
+
+test "the play can be played to its last bow" {
+  var game = started()
+  expect game.type_in(flawless).contains("you see the whole hall stand up")
+  expect game.is_over()
 }

@@ -2,6 +2,7 @@
 import ./cues { Cue }
 import ./horse { Mark }
 import ./play/fair
+import ./play/finale
 import ./play/green
 import ./play/inquiry
 import ./play/moonrise
@@ -23,5 +24,7 @@ pub fn passage(cue: Cue, spot: Mark?) -> Passage {
     :door => siege.door()
     :tunnel => siege.tunnel()
     :speech => moonrise.speech(spot else panic("Posy always stands somewhere"))
+    :polka => finale.polka()
+    :bow => finale.bow()
   }
 }

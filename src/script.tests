@@ -9,6 +9,8 @@ table key_words(cue: Cue) -> Str {
   :door     => "tower kick"
   :tunnel   => "trapdoor sit"
   :speech   => "stand quietly"
+  :polka    => "dance"
+  :bow      => "bow"
 }
 
 fn beats(passage: Passage) -> List<Beat> {
@@ -32,4 +34,13 @@ test "a spot that has to be seen is never heard" {
   cue = each(Cue.all)
   expect beats(passage(cue, :pump)).map(beat => beat.heard)
     == beats(passage(cue, each(Mark.all))).map(beat => beat.heard)
+}
+
+// Speech is always written after a name in capitals and a colon.
+fn has_speech(text: Str) -> Bool {
+  ["DAME", "BARON", "PIP", "POSY", "EVERYONE", "LEN", "MAUD"].any(name => text.contains(name))
+}
+
+test "nobody speaks in what's seen" {
+  for beat in beats(passage(each(Cue.all), :pump)) { expect not has_speech(beat.seen) }
 }
