@@ -57,7 +57,7 @@ pub fn Game.leave(edit self) -> List<Text> {
 fn Game.play(edit self, command: Command) -> List<Text> {
   before = @show.horse
   turn = @show.play(command)
-  @tell(costume.sensations(before, command, @show.horse) + stage.happenings(turn, @show.horse))
+  @tell(costume.sensations(before, command, @show.horse) + stage.happenings(before, turn, @show))
 }
 
 fn Game.tell(self, notices: [Notice]) -> List<Text> {

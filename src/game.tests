@@ -46,3 +46,26 @@ test "the play can be played to its last bow" {
   expect game.type_in(flawless).contains("you see the whole hall stand up")
   expect game.is_over()
 }
+
+test "broken scenery stays broken, and ends up in the Dame's last rhyme" {
+  var game = started()
+  expect game.type_in("kick").contains("I now declare this village open")
+  expect game.type_in(scene_one).ends_with("fallen gate - pump - <trapdoor> - haystack - tower")
+  _ = game.type_in("{scene_two},{scene_three},{scene_four},{scene_five}")
+  rhyme = game.type_in("wait, dance, stop")
+  expect rhyme.contains("Our gate is down") and not rhyme.contains("The tower leans")
+}
+
+test "a tangle is played up each time that it starts" {
+  var game = started()
+  expect game.type_in("dance, wriggle, bow").contains("the rest of your shadow is dancing")
+  expect not game.type_in("wriggle").contains("The house howls")
+  expect game.type_in("stop, dance").contains("by popular demand")
+}
+
+test "the Dame makes no joke of a mishap while Posy is stuck" {
+  var game = started()
+  _ = game.type_in("{scene_one},{scene_two},{scene_three},{scene_four}")
+  answer = game.type_in("trot, wriggle, left, wait, wriggle")
+  expect answer.contains("He gets things wrong too") and not answer.contains("village open")
+}

@@ -39,7 +39,8 @@ test "the key is hung away from the horse, and stays where it was hung" {
   var show = Performance { cue: :key, horse: Horse { head: :bite, mark } }
   spot = show.play(:wait).spot
   expect spot is not none and spot != mark
-  expect show.play(:wait) == Turn { cue: :key, spot, progress: :called(1) }
+  turn = show.play(:wait)
+  expect turn.spot == spot and turn.progress == :called(1)
 }
 
 test "a kick opens the door only at the tower" {
@@ -84,4 +85,34 @@ test "the horse has to come to her, and if it doesn't she's helped anyway" {
   var show = Performance { cue: :speech, horse: Horse { mark: each(Mark.all) } }
   for call in 0..12 { expect show.play(:wait).progress == :called(call) }
   expect show.play(:wait).progress == :covered
+}
+
+fn mishaps_of(cue: Cue, horse: Horse) -> List<Mishap> {
+  var show = waiting_for(cue, horse)
+  show.play(:wait).mishaps
+}
+
+expect mishaps_of(:polka, Horse { head: :left, rear: :trot, mark: :gate }) == [:gate]
+expect mishaps_of(:polka, Horse { head: :left, rear: :trot, mark: :pump }) == []
+expect mishaps_of(:polka, Horse { head: :right, rear: :trot, mark: :tower }) == [:tower]
+expect mishaps_of(:polka, Horse { rear: :trot, mark: :tower }) == []
+expect mishaps_of(:polka, Horse { rear: :kick, mark: :pump }) == [:pump]
+
+expect mishaps_of(:polka, Horse { head: :left, rear: :sit, mark: :haystack })
+  == [:haystack, :stretch]
+
+expect mishaps_of(:polka, Horse { head: :bite, rear: :kick, mark: :trapdoor }) == [:bustle, :wig]
+expect mishaps_of(:polka, Horse { head: :bow, rear: :trot }) == [:concertina]
+expect mishaps_of(:bow, Horse { head: :bow, rear: :dance }) == [:curtsy]
+expect mishaps_of(:door, Horse { rear: :kick, mark: :tower }) == []
+expect mishaps_of(:tunnel, Horse { rear: :kick, mark: :tower }) == [:tower]
+expect mishaps_of(:witness, Horse { head: :shake }) == [:denial]
+expect mishaps_of(:key, Horse { head: :neigh }) == [:waking]
+
+test "a head that's left nodding takes the job in glue, once, and can still refuse it" {
+  var show = Performance { cue: :offer, horse: Horse { occupied: :head, head: :nod } }
+  expect show.play(:wriggle).mishaps == []
+  expect show.play(:wriggle).mishaps == [:glue]
+  expect show.play(:wait).mishaps == []
+  expect show.play(:tell_head(:shake)).progress == :managed
 }

@@ -1,4 +1,6 @@
 import ./cues { Cue }
+import ./mishaps { Mishap }
+import ./play/ad_libs
 
 table key_words(cue: Cue) -> Str {
   :entrance => "trapdoor"
@@ -43,4 +45,6 @@ fn has_speech(text: Str) -> Bool {
 
 test "nobody speaks in what's seen" {
   for beat in beats(passage(each(Cue.all), :pump)) { expect not has_speech(beat.seen) }
+  expect not has_speech(ad_libs.accident(each(Mishap.all)).seen)
+  expect not has_speech(ad_libs.epilogue(Mishap.all).seen)
 }

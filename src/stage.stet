@@ -1,25 +1,56 @@
 // Everything that there is to notice of the play in one turn, from either end.
 import ./horse { Horse, Mark }
+import ./mishaps { Mishap, tangle }
 import ./performance { Performance, Turn }
+import ./play/ad_libs
 import ./play/moonrise
 import ./script { Beat }
 import ./senses { Notice, felt, heard, seen }
 
-// `horse` is how the turn left things.
-pub fn happenings(turn: Turn, horse: Horse) -> List<Notice> {
-  var notices = List<Notice>()
-  if turn.progress == :called(0) and turn.cue.opens_scene() {
-    // The actor knows the running order, and either end can tell that the scene has changed.
-    heading = "--- Scene {turn.cue.scene.number}: {turn.cue.scene.title} ---"
-    notices += [felt(:head, heading), felt(:rear, heading)]
+// `show` is how the turn left things.
+pub fn happenings(before: Horse, turn: Turn, show: Performance) -> List<Notice> {
+  trouble = woven_mishaps(before, turn, show.horse)
+  if turn.progress == :called(0) {
+    return lead_in(turn, show) + both_ways(scripted(turn)) + trouble
   }
 
-  notices += both_ways(scripted(turn))
-  if turn.cue == :speech and turn.progress is :called(_) and turn.spot == horse.mark {
+  var notices = trouble + both_ways(scripted(turn))
+  if turn.cue == :speech and turn.progress is :called(_) and turn.spot == show.horse.mark {
     notices += both_ways(moonrise.fidgeting())
   }
 
   notices
+}
+
+// What comes just before a cue is first given.
+fn lead_in(turn: Turn, show: Performance) -> List<Notice> {
+  if turn.cue == :bow {
+    earlier = show.accidents.filter(accident => accident.cue != :bow)
+    return both_ways(ad_libs.epilogue(earlier.map(accident => accident.mishap)))
+  }
+
+  if not turn.cue.opens_scene() { return [] }
+
+  // The actor knows the running order, and either end can tell that the scene has changed.
+  heading = "--- Scene {turn.cue.scene.number}: {turn.cue.scene.title} ---"
+  [felt(:head, heading), felt(:rear, heading)]
+}
+
+fn woven_mishaps(before: Horse, turn: Turn, horse: Horse) -> List<Notice> {
+  var notices = turn.mishaps.flat_map(mishap => woven(mishap, ad_libs.excuse(mishap), turn))
+
+  // Scenery only breaks once, but a tangle gets its laugh each time that the horse gets into it.
+  if tangle(horse.head, horse.rear) is some(mishap) and not turn.mishaps.has(mishap) {
+    if tangle(before.head, before.rear) != mishap { notices += woven(mishap, ad_libs.encore, turn) }
+  }
+
+  notices
+}
+
+fn woven(mishap: Mishap, excuse: Str, turn: Turn) -> List<Notice> {
+  accident = ad_libs.accident(mishap)
+  line = if turn.cue == :speech { ad_libs.gentle_excuse } else { excuse }
+  [seen(accident.seen), heard("{accident.heard}\n{line}")]
 }
 
 fn scripted(turn: Turn) -> Beat {
@@ -38,7 +69,8 @@ fn both_ways(beat: Beat) -> List<Notice> { [seen(beat.seen), heard(beat.heard)] 
 pub fn view(show: Performance) -> Text { Mark.all.map(mark => place(show, mark)).join(" - ") }
 
 fn place(show: Performance, mark: Mark) -> Text {
-  var label = "{mark.name}"
+  accident = show.accidents.first_where(earlier => earlier.mishap.wrecks == mark)
+  var label = "{accident?.mishap.wreckage else mark.name}"
   if show.spot == mark and show.cue == :key { label += " (key)" }
   if show.spot == mark and show.cue == :speech { label += " (Posy)" }
   if mark == show.horse.mark { "<{label}>" } else { label }
