@@ -55,6 +55,32 @@ table rear_effort(act: RearAct, is_steered: Bool) -> Str {
   :swish | _     => "You find the tail string and set it swishing."
 }
 
+// The audience's view of what an end is doing, as it reaches an actor in the other one.
+pub fn giveaways(horse: Horse) -> List<Notice> {
+  var notices = List<Notice>()
+  if sign_of_rear(horse.rear) is some(sight) { notices.push(seen(sight)) }
+  if sign_of_head(horse.head) is some(sound) { notices.push(heard(sound)) }
+  notices
+}
+
+table sign_of_rear(act: RearAct) -> Str? {
+  :still or :trot => none
+  :dance          => "A toddler in the aisle is copying a dance. It's nothing that this end is doing."
+  :kick           => "The nearest villager keeps flinching at something behind you."
+  :sit            => "The stage has seemed to run downhill for some time now."
+  :swish          => "The hall cat has come out of the wings, and is stalking something behind you."
+}
+
+table sign_of_head(act: HeadAct) -> Str? {
+  :still or :neigh => none
+  :left or :right  => "Up ahead, a front hoof is scraping at the boards."
+  :nod             => "A CHILD AT THE FRONT: That horse agrees with everything."
+  :shake           => "A CHILD AT THE FRONT: That horse doesn't like any of it."
+  :bite            => "Up ahead: clack. Clack. Clack."
+  :nuzzle          => "A VILLAGER (muttering): Get off. I haven't got any sugar."
+  :bow             => "A CHILD AT THE FRONT: Has he dropped something?"
+}
+
 // Len chalked the floor years ago, so that the rear would know where it was.
 table boards(mark: Mark) -> Str {
   :gate     => "drips of green paint, and GATE in Len's chalk"

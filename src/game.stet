@@ -29,7 +29,10 @@ const help = """
     the pump, the trapdoor, the haystack and the tower. The play moves on with every command.
   """
 
-pub type Game { show: Performance, has_quit: Bool = false }
+// An end that's been left this many beats gives itself away, once.
+const beats_to_give_away = 3
+
+pub type Game { show: Performance, beats_since_wriggle: Int = 0, has_quit: Bool = false }
 
 pub fn Game.new() -> Game { Game { show: Performance.new() } }
 
@@ -57,7 +60,14 @@ pub fn Game.leave(edit self) -> List<Text> {
 fn Game.play(edit self, command: Command) -> List<Text> {
   before = @show.horse
   turn = @show.play(command)
-  @tell(costume.sensations(before, command, @show.horse) + stage.happenings(before, turn, @show))
+  @beats_since_wriggle = if command == :wriggle { 0 } else { @beats_since_wriggle + 1 }
+
+  var notices = costume.sensations(before, command, @show.horse)
+  if @beats_since_wriggle == beats_to_give_away and turn.cue != :speech {
+    notices += costume.giveaways(@show.horse)
+  }
+
+  @tell(notices + stage.happenings(before, turn, @show))
 }
 
 fn Game.tell(self, notices: [Notice]) -> List<Text> {

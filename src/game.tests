@@ -69,3 +69,11 @@ test "the Dame makes no joke of a mishap while Posy is stuck" {
   answer = game.type_in("trot, wriggle, left, wait, wriggle")
   expect answer.contains("He gets things wrong too") and not answer.contains("village open")
 }
+
+test "a forgotten end gives itself away, once" {
+  var game = started()
+  expect not game.type_in("dance, wriggle, wait, wait").contains("toddler")
+  expect game.type_in("wait").contains("A toddler in the aisle is copying a dance")
+  expect not game.type_in("wait").contains("toddler")
+  expect game.type_in("bite, wriggle, wait, wait, wait").contains("Clack. Clack.")
+}
