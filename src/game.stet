@@ -1,4 +1,5 @@
 // Turns each typed line into the paragraphs that answer it.
+import ./afterward
 import ./costume
 import ./horse { Command }
 import ./performance { Performance }
@@ -54,7 +55,7 @@ pub fn Game.answer(edit self, line: Str) -> List<Text> {
 
 pub fn Game.leave(edit self) -> List<Text> {
   @has_quit = true
-  ["You unbutton the horse and climb out."]
+  afterward.talk(@show)
 }
 
 fn Game.play(edit self, command: Command) -> List<Text> {
@@ -67,7 +68,8 @@ fn Game.play(edit self, command: Command) -> List<Text> {
     notices += costume.giveaways(@show.horse)
   }
 
-  @tell(notices + stage.happenings(before, turn, @show))
+  told = @tell(notices + stage.happenings(before, turn, @show))
+  if @is_over() { told + afterward.talk(@show) } else { told }
 }
 
 fn Game.tell(self, notices: [Notice]) -> List<Text> {

@@ -41,9 +41,12 @@ test "the head is shown where the key is" {
   expect answer.ends_with("gate - pump (key) - <trapdoor> - haystack - tower")
 }
 
-test "the play can be played to its last bow" {
+test "the play can be played to its last bow, with every cue and no mishap" {
   var game = started()
-  expect game.type_in(flawless).contains("you see the whole hall stand up")
+  ending = game.type_in(flawless)
+  expect ending.contains("you see the whole hall stand up")
+  expect ending.contains("you gave her your nose") and ending.contains("a proper bow")
+  expect ending.contains("Every cue, and nothing broken")
   expect game.is_over()
 }
 
@@ -76,4 +79,25 @@ test "a forgotten end gives itself away, once" {
   expect game.type_in("wait").contains("A toddler in the aisle is copying a dance")
   expect not game.type_in("wait").contains("toddler")
   expect game.type_in("bite, wriggle, wait, wait, wait").contains("Clack. Clack.")
+}
+
+test "the couple notice a bow that was taken while still dancing" {
+  var game = started()
+  ending = game.type_in(flawless.replace("dance, stop, wriggle, bow", "dance, wriggle, bow"))
+  expect ending.contains("with the back end still dancing") and not ending.contains("a proper bow")
+  expect ending.contains("In Scene Six you were bowing at one end")
+}
+
+test "after an early exit, the couple talk only about what was played" {
+  var game = started()
+  ending = game.type_in("{scene_one}, stop, quit")
+  expect game.is_over()
+  expect ending.contains("before the end of Scene Two") and ending.contains("there's a horse")
+  expect not ending.contains("nod") and not ending.contains("little girl")
+}
+
+test "Posy isn't left stuck by an actor who walks out" {
+  var game = started()
+  ending = game.type_in("{scene_one},{scene_two},{scene_three},{scene_four}, wait, quit")
+  expect ending.contains("Posy gets her line from Len")
 }

@@ -10,11 +10,16 @@ pub type Performance {
   pub readonly held: Int = 0,                   // How many beats of its hold the horse has done.
   pub readonly spot: Mark? = none,              // Where the cue wants the horse, if it matters.
   pub readonly accidents: List<Accident> = [],  // Each mishap is here at most once.
+  pub readonly outcomes: List<Outcome> = [],
+  pub readonly wriggles: Int = 0,
 }
   claim 0 <= @calls <= if @cue is some(cue) { cue.patience } else { 0 }
   claim 0 <= @held <= if @cue is some(cue) and @calls > 0 { cue.hold } else { 0 }
 
 pub data Accident { mishap: Mishap, cue: Cue }
+
+// How a cue ended, and how the horse stood at that moment.
+pub data Outcome { cue: Cue, is_managed: Bool, held: Int, horse: Horse }
 
 // `called` counts from 0, which is the cue as it's written. The rest are the cast's ad libs.
 pub type Progress = called(Int) | holding(Int) | managed | covered
@@ -39,6 +44,7 @@ pub fn Performance.play(edit self, command: Command) -> Turn {
   mishaps = Mishap.all.filter(mishap => mishap.happens(now) and not @has_had(mishap))
   @accidents += mishaps.map(mishap => Accident { mishap, cue })
   @horse = now.horse
+  if command == :wriggle { @wriggles += 1 }
   if @calls == 0 { @spot = cue.spot(@horse.mark) }
   spot = @spot
 
@@ -55,6 +61,7 @@ pub fn Performance.play(edit self, command: Command) -> Turn {
     :called(_) => @calls += 1
     :holding(_) => @held += 1
     :managed | :covered => {
+      @outcomes.push(Outcome { cue, is_managed: progress == :managed, held: @held, horse: @horse })
       @cue = cue.next()
       @calls = 0
       @held = 0

@@ -1,0 +1,49 @@
+import ./horse { Command, Horse }
+
+fn performed(commands: [Command]) -> Performance {
+  var show = Performance.new()
+  for command in commands {
+    if show.cue is not none { _ = show.play(command) }
+  }
+
+  while show.cue is not none { _ = show.play(:wait) }
+  show
+}
+
+fn said(show: Performance) -> Text { talk(show).join("\n").replace("\n  ", " ") }
+
+test "a horse that does nothing is credited with nothing, and blamed for no mishap" {
+  words = said(performed([]))
+  expect words.contains("You never left the back end")
+  expect words.contains("She had to come and find you by the gate")
+  expect words.contains("you were by the gate, standing like a sideboard")
+  expect words.contains("Not one cue")
+  expect not words.contains("in Scene")
+}
+
+test "they say what the horse was doing instead" {
+  words = said(performed([:tell_rear(:swish), :wriggle, :tell_head(:nuzzle)]))
+  expect words.contains("You changed ends 1 time.")
+  expect words.contains("We got nuzzling in front and swishing behind")
+}
+
+test "a mishap is placed in its scene" {
+  waits: List<Command> = List.filled(8, Command.wait)
+  expect said(performed([:tell_rear(:kick)])).contains("You had the gate down in Scene One")
+  expect said(performed(waits + [:tell_rear(:kick)])).contains("the gate down in Scene Two")
+}
+
+test "they tell a horse that reached Posy from one that didn't" {
+  outcome = Outcome { cue: :speech, is_managed: false, held: 1, horse: Horse {} }
+  expect remark(:outcome(outcome)).contains("she took hold of you")
+  expect not remark(:outcome(Outcome { ..outcome, held: 0 })).contains("took hold")
+}
+
+test "each thing that happened is brought up once, and Posy last" (commands: List<Command>) {
+  show = performed(commands)
+  all = topics(show)
+  expect all.size == show.accidents.size + Cue.all.size
+  for accident in show.accidents { expect all.has(:accident(accident)) }
+  for outcome in show.outcomes { expect all.has(:outcome(outcome)) }
+  expect all.last() is some(:outcome(last)) and last.cue == :speech
+}

@@ -1,0 +1,170 @@
+// What Maud and Len say about each thing that the horse did. Maud was the head, so she has never
+// heard the play, and Len was the rear, so he has never seen it.
+import /src/horse { Horse }
+import /src/mishaps { Mishap }
+import /src/performance { Outcome }
+
+pub fn on_outcome(outcome: Outcome) -> Text {
+  if outcome.is_managed { on_managed(outcome) } else { on_covered(outcome) }
+}
+
+fn on_managed(outcome: Outcome) -> Text {
+  match outcome.cue {
+    :entrance => """
+      LEN: When you came out to the trapdoor I thought, there's a horse. I'd no idea we looked like
+        a horse.
+      """
+    :witness => """
+      MAUD: So that's what the nod's for. I always thought she was offering me a carrot.
+      """
+    :offer => """
+      MAUD: And you shook your head at him, quite right. Glue, Len! Forty years I've thought that
+        man was being nice.
+      """
+    :hornpipe => """
+      LEN: Dancing and neighing, on your own. It took us till our second year, and we were courting.
+      """
+    :key => """
+      MAUD: You took that key off very cleanly.
+      LEN: It's gold! I'd always had it down as a Yale.
+      """
+    :door =>
+      "LEN: Lovely kick, on the door. And all that light comes out! Did I do that, every year?"
+    :tunnel => "LEN: You sat on the vicar nicely. I've had five vicars, and it's never got stale."
+    :speech => """
+      Neither of them says anything for a bit.
+      MAUD: When that little girl stuck, you went over to her. {way_of_waiting(outcome.horse)}
+      LEN: That's not in the script.
+      MAUD: It's the best thing that horse has ever done, and we weren't in it.
+      """
+    :polka => "LEN: You got your polka in. I did it with you, under my coat."
+    :bow => if outcome.horse.rear == :still {
+      "MAUD: And a proper bow, with all four feet on the floor."
+    } else {
+      """
+        MAUD: And you took your bow with the back end still {outcome.horse.rear.doing}.
+        LEN: Well, nobody ever tells the back end it's over.
+        """
+    }
+  }
+}
+
+fn way_of_waiting(horse: Horse) -> Str {
+  if horse.head == :nuzzle { return "And you gave her your nose, and waited." }
+  if horse.head == :bow {
+    return "And you put your head down where she could reach it."
+  }
+
+  if horse.rear == :sit { return "And you sat down, as if you'd got all night." }
+  "And you just stood there, and didn't do anything at all."
+}
+
+// The horse in an Outcome is as it was on the beat when the cast gave up.
+fn on_covered(outcome: Outcome) -> Text {
+  horse = outcome.horse
+  place = "by the {horse.mark.name}"
+  match outcome.cue {
+    :entrance => """
+      MAUD: You never got to the trapdoor for your entrance. She had to come and find you {place}.
+      LEN: Stars do that.
+      """
+    :witness => """
+      MAUD: She wanted a nod, and she got a head {horse.head.doing}.
+      LEN: I used to pull Maud's braces for that one. You'd nobody to pull yours.
+      """
+    :offer => """
+      LEN: You'd have been glue, if she hadn't shaken your head for you.
+      MAUD: Glue, Len! Forty years I've thought that man was being nice.
+      """
+    :hornpipe => """
+      LEN: We didn't get the hornpipe. We got {pose(horse)}.
+      MAUD: We got the postman's knees.
+      """
+    :key => """
+      MAUD: You left that key on its nail. You were {place} when Brenda threw it.
+      LEN: She's wanted a part for years.
+      """
+    :door => """
+      LEN: You didn't kick the door in. I'd been looking forward to seeing that.
+      MAUD: There's a key under the mat, Len. There's always been a key under the mat.
+      """
+    :tunnel => """
+      LEN: The Dame had to sit on the vicar for you, while you were {horse.rear.doing} {place}.
+      MAUD: He'll get a sermon out of it.
+      """
+    :speech => """
+      Neither of them says anything for a bit.
+      {if outcome.held > 0 { came_but_moved } else { never_settled(horse) }}
+      LEN: I hope you didn't mind me speaking up. I've had that line in my ear for forty years.
+      MAUD: I didn't know you knew any poetry.
+      """
+    :polka => "LEN: You didn't dance the polka. I always wanted a year off from it, myself."
+    :bow => """
+      MAUD: And you never took your bow. The curtain came across with you {pose(horse)}.
+      LEN: Leave them wanting more.
+      """
+  }
+}
+
+const came_but_moved = """
+  MAUD: You got to that little girl, and she took hold of you. I saw. It only wanted you to keep
+    still a bit longer.
+  """
+
+fn never_settled(horse: Horse) -> Text {
+  """
+    MAUD: That little girl could have done with a quiet horse. At the end of it you were by the
+      {horse.mark.name}, {pose(horse)}. It's a lot, for one.
+    """
+}
+
+fn pose(horse: Horse) -> Text {
+  if horse.head == :still and horse.rear == :still { return "standing like a sideboard" }
+  "{horse.head.doing} in front and {horse.rear.doing} behind"
+}
+
+// `scene` is the number of the scene that it happened in, in words.
+pub fn on_mishap(mishap: Mishap, scene: Str) -> Text {
+  match mishap {
+    :gate => """
+      MAUD: You had the gate down in Scene {scene}.
+      LEN: So that's what that noise is. We did it in eighty-nine.
+      """
+    :pump => """
+      LEN: When you kicked the pump, in Scene {scene}, was it meant to do that?
+      MAUD: Nobody knew there was anything in it.
+      """
+    :haystack => """
+      MAUD: That haystack you flattened in Scene {scene} is wanted for the whist drive on Tuesday.
+      """
+    :tower => """
+      LEN: I liked the tower better after you'd hit it, in Scene {scene}. More foreign.
+      """
+    :bustle => """
+      MAUD: You kicked the postman in Scene {scene}.
+      LEN: Is that who that is? I've only ever known him as a soft bit.
+      """
+    :wig => """
+      MAUD: You had the Dame's wig off in Scene {scene}. I looked at that wig for forty years, and I
+        never had the nerve.
+      """
+    :curtsy => """
+      LEN: In Scene {scene} you were bowing at one end and dancing at the other.
+      MAUD: That was us at our wedding.
+      """
+    :concertina => """
+      MAUD: You trotted into your own bow in Scene {scene}.
+      LEN: That's how I got this nose.
+      """
+    :stretch => """
+      LEN: In Scene {scene} your front set off and your back stayed sitting.
+      MAUD: We've had whole holidays like that.
+      """
+    :denial => "LEN: You told them you never saw who took the moon. That's perjury, in a horse."
+    :glue => """
+      LEN: You nodded at the glue factory.
+      MAUD: It's easily done, love. You get into a rhythm.
+      """
+    :waking => "MAUD: You neighed the Baron awake. Is it always that loud? Len, you never said."
+  }
+}
