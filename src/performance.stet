@@ -15,6 +15,9 @@ pub type Performance {
 }
   claim 0 <= @calls <= if @cue is some(cue) { cue.patience } else { 0 }
   claim 0 <= @held <= if @cue is some(cue) and @calls > 0 { cue.hold } else { 0 }
+  claim if @cue is some(cue) and @calls > 0 {
+    any mark: Mark { @spot == cue.spot(mark) }
+  }
 
 pub data Accident { mishap: Mishap, cue: Cue }
 
@@ -33,11 +36,69 @@ pub fn Performance.has_had(self, mishap: Mishap) -> Bool {
   @accidents.any(accident => accident.mishap == mishap)
 }
 
+// No performance can go on for more commands than this.
+pub spec fn Performance.beats_left(self) -> Int {
+  claim result >= 0
+  claim (result == 0) == (@cue is none)
+
+  cue = @cue else return 0
+  longest_cue = 16
+  longest_cue * (Cue.all.size - Int(cue)) - @calls - @held
+}
+
 pub fn Performance.play(edit self, command: Command) -> Turn {
   require @cue is not none
 
   // The play never touches the horse's instructions. Only the actor does.
   claim @horse == (old @horse).after(command)
+
+  // Every command brings the curtain nearer, and nothing skips a cue or ends the play early.
+  claim @beats_left() < (old self).beats_left()
+  claim result.cue == old @cue
+  claim if result.progress is :called(_) | :holding(_) {
+    @cue == old @cue
+  } else if @cue is some(next) {
+    Int(next) == Int(result.cue) + 1
+  } else {
+    result.cue == :bow
+  }
+
+  // Posy dries away from the horse, and stays where she is. She is helped exactly when the horse is
+  // beside her with both ends quiet, and it takes three such beats.
+  claim if result.cue == :speech {
+    is_helped = result.progress is :holding(_) | :managed
+    is_quiet = @horse.head is :still | :nuzzle | :bow and @horse.rear is :still | :sit
+    if old @calls == 0 {
+      result.spot is some(spot) and spot != @horse.mark and @spot == spot and not is_helped
+    } else {
+      result.spot == old @spot
+        and is_helped == (is_quiet and result.spot == @horse.mark)
+        and (result.progress == :managed) == (is_helped and old @held == 2)
+        and if @cue == :speech { @spot == old @spot and @held == old @held + Int(is_helped) }
+    }
+  }
+
+  // The record that the couple go by gains just what happened in this beat, and loses nothing.
+  claim @wriggles == old @wriggles + if @horse.occupied == old @horse.occupied { 0 } else { 1 }
+  claim @accidents
+    == old @accidents + result.mishaps.map(mishap => Accident { mishap, cue: result.cue })
+  claim every mishap: Mishap {
+    result.mishaps.has(mishap)
+      == (not (old self).has_had(mishap) and mishap.happens(Situation {
+        horse: @horse,
+        from: old @horse.mark,
+        cue: result.cue,
+        is_given: old @calls > 0,
+      }))
+  }
+
+  claim if @cue == old @cue {
+    @outcomes == old @outcomes
+  } else {
+    is_managed = result.cue.is_met(@horse, result.spot)
+    @outcomes
+      == old @outcomes + [Outcome { cue: result.cue, is_managed, held: old @held, horse: @horse }]
+  }
 
   cue = @cue else panic("the curtain is down")
   now = Situation { horse: @horse.after(command), from: @horse.mark, cue, is_given: @calls > 0 }
