@@ -1,0 +1,15 @@
+test "the understudy gets every cue in the play" {
+  var show = Performance.new()
+  while show.cue is not none { expect manages(edit show) }
+  expect show.outcomes.count(outcome => outcome.is_managed) == Cue.all.size
+}
+
+test "after any muddle, each cue that follows can be managed" (muddle: List<Command>) {
+  var show = Performance.new()
+  for command in muddle {
+    if show.cue is not none { _ = show.play(command) }
+  }
+
+  while show.calls > 0 { _ = show.play(:wait) }
+  while show.cue is not none { expect manages(edit show) }
+}
