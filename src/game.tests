@@ -101,3 +101,34 @@ test "Posy isn't left stuck by an actor who walks out" {
   ending = game.type_in("{scene_one},{scene_two},{scene_three},{scene_four}, wait, quit")
   expect ending.contains("Posy gets her line from Len")
 }
+
+fn line_for(command: Command) -> Text {
+  match command {
+    :tell_head(act) => "{act.name}"
+    :tell_rear(act) => "{act.name}"
+    :wriggle => "wriggle"
+    :wait => "wait"
+  }
+}
+
+test "whatever is typed, no voice reaches the head, and the night ends" (commands: List<Command>) {
+  var game = started(), beats = 0
+  lines = commands.map(command => line_for(command)) + ["wait"]
+  while not game.is_over() {
+    answer = game.type_in(lines[beats % lines.size])
+    beats += 1
+    (on_stage, afterward) = answer.cut_text("--- Afterward ---")
+    expect (afterward is not none) == game.is_over()
+    if game.show.horse.occupied == :head {
+      for voice in [
+        "DAME", "BARON", "PIP", "POSY", "CHILD", "VILLAGER", "EVERYONE", "LEN", "[REAR",
+      ] {
+        expect not on_stage.contains(voice)
+      }
+    } else {
+      expect not on_stage.contains("[HEAD") and not on_stage.contains("Custard trots to")
+    }
+  }
+
+  expect beats < 100
+}

@@ -1,0 +1,31 @@
+#!/bin/sh
+# Plays the built game, $PROGRAM, through a pipe.
+set -e
+
+expect_text() {
+  tr '\n' ' ' < out | grep -qF -- "$1" || { echo "expected '$1' in:"; cat out; exit 1; }
+}
+
+# A flawless night, a scene to a line.
+printf '%s\n' \
+  trot wriggle right wait \
+  stop nod stop shake \
+  wriggle dance wriggle neigh stop wriggle trot wriggle left bite \
+  right wait wait stop wriggle kick trot wriggle left wait stop wriggle sit \
+  trot wriggle left wait stop wriggle stop wait wait \
+  wait dance stop wriggle bow | "$PROGRAM" > out
+expect_text "There's no one here but everyone."
+expect_text "you just stood there"
+expect_text "Every cue, and nothing broken."
+expect_text "THE END"
+if grep -n '.\{80\}' out; then echo "those lines are too wide"; exit 1; fi
+
+# A horse that only ever kicks still gets to the curtain, and the game stops reading there.
+yes kick | "$PROGRAM" > out
+expect_text "You had the gate down in Scene One."
+expect_text "Not one cue"
+
+# A ten-megabyte line is just a line.
+{ yes 'rhubarb' | head -n 1250000 | tr '\n' ' '; echo trot; } | "$PROGRAM" > out
+expect_text "[REAR, trotting]"
+expect_text "before the end of Scene One"
