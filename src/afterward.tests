@@ -24,7 +24,7 @@ test "a horse that does nothing is credited with nothing, and blamed for no mish
 test "they say what the horse was doing instead" {
   words = said(performed([:tell_rear(:swish), :wriggle, :tell_head(:nuzzle)]))
   expect words.contains("You changed ends 1 time.")
-  expect words.contains("We got nuzzling in front and swishing behind")
+  expect words.contains("We got a horse nuzzling in front and swishing behind")
 }
 
 test "a mishap is placed in its scene" {
@@ -46,4 +46,11 @@ test "each thing that happened is brought up once, and Posy last" (commands: Lis
   for accident in show.accidents { expect all.has(:accident(accident)) }
   for outcome in show.outcomes { expect all.has(:outcome(outcome)) }
   expect all.last() is some(:outcome(last)) and last.cue == :speech
+}
+
+test "they pass on the half of the moonrise that the actor missed" {
+  outcome = Outcome { cue: :speech, is_managed: each(true, false), held: 2, horse: Horse {} }
+  up_front = Outcome { ..outcome, horse: Horse { occupied: :head } }
+  expect remark(:outcome(outcome)).contains("you won't have seen")
+  expect remark(:outcome(up_front)).contains("I'll stand here quietly with you")
 }

@@ -90,10 +90,10 @@ table boards(mark: Mark) -> Str {
   :tower    => "trodden-in glitter, and TOWER in Len's chalk"
 }
 
-// The line that ends each turn. It never says what the other end is doing: remembering is the game.
+// This ends each turn. It never says what the other end is doing, since remembering is the game.
 pub fn bearings(horse: Horse, view: Str) -> List<Notice> {
   [
-    seen("[HEAD, {horse.head.doing}] {view}"),
-    underfoot("[REAR, {horse.rear.doing}] {boards(horse.mark)}"),
+    seen("[HEAD, {horse.head.doing}]\n{view}"),
+    underfoot("[REAR, {horse.rear.doing}]\nUnderfoot: {boards(horse.mark)}."),
   ]
 }

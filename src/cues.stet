@@ -14,7 +14,7 @@ pub table Scene | number: Str | title: Str {
 // `hold` is how many it has to get right, before the one that finishes the job.
 pub table Cue | scene: Scene | patience: Int | hold: Int = 0 {
   entrance    | :green       | 7
-  witness     | :inquiry     | 5
+  witness     | :inquiry     | 6
   offer       | :inquiry     | 5
   hornpipe    | :fair        | 6
   key         | :fair        | 10

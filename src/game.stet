@@ -64,7 +64,8 @@ fn Game.play(edit self, command: Command) -> List<Text> {
   @beats_since_wriggle = if command == :wriggle { 0 } else { @beats_since_wriggle + 1 }
 
   var notices = costume.sensations(before, command, @show.horse)
-  if @beats_since_wriggle == beats_to_give_away and turn.cue != :speech {
+  is_lull = turn.cue != :speech and turn.mishaps.is_empty()
+  if is_lull and @beats_since_wriggle == beats_to_give_away {
     notices += costume.giveaways(@show.horse)
   }
 

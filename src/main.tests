@@ -9,7 +9,7 @@ test "each line is answered before the next is read" with scenarios {
     game.type_text("trot\n")
     expect becomes_true(1s, () => game.stdout().contains("[REAR, trotting]"))
     game.type_text("wriggle\nright\n")
-    expect becomes_true(1s, () => game.stdout().contains("[HEAD, steering right] gate - <pump>"))
+    expect becomes_true(1s, () => game.stdout().contains("[HEAD, steering right]\ngate - <pump>"))
     game.type_text("quit\n")
     expect game.wait_for_exit(1s) == 0
   })

@@ -16,14 +16,14 @@ test "the end that was left can meet a cue" {
 
 test "the cast asks again until its patience runs out, and then covers" {
   var show = waiting_for(:witness, Horse {})
-  for call in 1..5 { expect show.play(:wait).progress == :called(call) }
+  for call in 1..6 { expect show.play(:wait).progress == :called(call) }
   expect show.play(:wait).progress == :covered
   expect show.cue == :offer
 }
 
 test "the last beat is still in time" {
   var show = waiting_for(:witness, Horse { occupied: :head })
-  for _ in 1..5 { _ = show.play(:wait) }
+  for _ in 1..6 { _ = show.play(:wait) }
   expect show.play(:tell_head(:nod)).progress == :managed
 }
 

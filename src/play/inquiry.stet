@@ -32,6 +32,10 @@ pub fn witness() -> Passage {
       seen: "All along the front row, small heads are going up and down at you.",
       heard: "A CHILD AT THE FRONT: Why won't he nod? Is he broken?",
     },
+    Beat {
+      seen: "The Baron looks at his watch, and sells a candle to the pianist.",
+      heard: "DAME: One nod, dear, and we can all get on with the plot.",
+    },
   ]
 
   Passage {

@@ -124,7 +124,7 @@ pub fn speech(spot: Mark) -> Passage {
 // For a horse that has reached her, but hasn't settled.
 pub fn fidgeting() -> Beat {
   Beat {
-    seen: "Posy is close enough to touch, but she won't while any part of you is on the move.",
+    seen: "Posy knows you're there, but she can't lean on a horse that's moving at either end.",
     heard: "POSY (very near): Please keep still, Custard. All of you.",
   }
 }

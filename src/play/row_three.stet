@@ -1,6 +1,6 @@
 // What Maud and Len say about each thing that the horse did. Maud was the head, so she has never
 // heard the play, and Len was the rear, so he has never seen it.
-import /src/horse { Horse }
+import /src/horse { End, Horse }
 import /src/mishaps { Mishap }
 import /src/performance { Outcome }
 
@@ -30,12 +30,13 @@ fn on_managed(outcome: Outcome) -> Text {
       """
     :door =>
       "LEN: Lovely kick, on the door. And all that light comes out! Did I do that, every year?"
-    :tunnel => "LEN: You sat on the vicar nicely. I've had five vicars, and it's never got stale."
+    :tunnel => "LEN: You sat on the vicar nicely. Five vicars I've sat on, and it never palls."
     :speech => """
       Neither of them says anything for a bit.
       MAUD: When that little girl stuck, you went over to her. {way_of_waiting(outcome.horse)}
       LEN: That's not in the script.
       MAUD: It's the best thing that horse has ever done, and we weren't in it.
+      {other_half(outcome.horse.occupied)}
       """
     :polka => "LEN: You got your polka in. I did it with you, under my coat."
     :bow => if outcome.horse.rear == :still {
@@ -46,6 +47,20 @@ fn on_managed(outcome: Outcome) -> Text {
         LEN: Well, nobody ever tells the back end it's over.
         """
     }
+  }
+}
+
+// Whichever half of the moonrise the actor missed, the one who always missed it passes it on.
+fn other_half(occupied: End) -> Str {
+  match occupied {
+    :head => """
+      MAUD: You were up front for the end of it, so you won't have heard. It goes, "I know it's dark.
+        I'm frightened too. I'll stand here quietly with you."
+      """
+    :rear => """
+      LEN: You were at the back for the end of it, so you won't have seen. It goes up ever so
+        slowly, with a dent in it, and all the light comes down on her face.
+      """
   }
 }
 
@@ -77,11 +92,11 @@ fn on_covered(outcome: Outcome) -> Text {
       MAUD: Glue, Len! Forty years I've thought that man was being nice.
       """
     :hornpipe => """
-      LEN: We didn't get the hornpipe. We got {pose(horse)}.
+      LEN: We didn't get the hornpipe. We got a horse {pose(horse)}.
       MAUD: We got the postman's knees.
       """
     :key => """
-      MAUD: You left that key on its nail. You were {place} when Brenda threw it.
+      MAUD: You left that key on its nail. You were {place} when the stage manager threw it.
       LEN: She's wanted a part for years.
       """
     :door => """
@@ -97,6 +112,7 @@ fn on_covered(outcome: Outcome) -> Text {
       {if outcome.held > 0 { came_but_moved } else { never_settled(horse) }}
       LEN: I hope you didn't mind me speaking up. I've had that line in my ear for forty years.
       MAUD: I didn't know you knew any poetry.
+      {other_half(outcome.horse.occupied)}
       """
     :polka => "LEN: You didn't dance the polka. I always wanted a year off from it, myself."
     :bow => """
@@ -138,7 +154,7 @@ pub fn on_mishap(mishap: Mishap, scene: Str) -> Text {
       MAUD: That haystack you flattened in Scene {scene} is wanted for the whist drive on Tuesday.
       """
     :tower => """
-      LEN: I liked the tower better after you'd hit it, in Scene {scene}. More foreign.
+      LEN: I liked the tower better after you'd hit it, in Scene {scene}. More Italian.
       """
     :bustle => """
       MAUD: You kicked the postman in Scene {scene}.
