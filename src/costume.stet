@@ -10,6 +10,12 @@ pub fn sensations(before: Horse, command: Command, horse: Horse) -> List<Notice>
       notices.push(felt(:head, "You wriggle forward. The padding closes over your ears."))
       notices.push(felt(:rear, "You wriggle back. The stage goes out and the sound comes on."))
     }
+    :tell_head(act) if act == before.head and horse.occupied == :head => {
+      notices.push(felt(:head, "You go on {act.doing}."))
+    }
+    :tell_rear(act) if act == before.rear and horse.occupied == :rear => {
+      notices.push(felt(:rear, "You go on {act.doing}."))
+    }
     :tell_head(act) => {
       notices.push(felt(:head, head_effort(act, is_pushed: horse.rear == :trot)))
       notices.push(felt(:rear, "You can't reach the head from here. WRIGGLE forward first."))

@@ -132,3 +132,10 @@ test "whatever is typed, no voice reaches the head, and the night ends" (command
 
   expect beats < 100
 }
+
+test "a repeated instruction carries on, and doesn't start again" {
+  var game = started()
+  expect game.type_in("swish, swish").starts_with("You go on swishing.")
+  expect game.type_in("wriggle, nod, nod").starts_with("You go on nodding.")
+  expect game.type_in("swish").starts_with("You can't reach the hind legs")
+}
