@@ -19,3 +19,23 @@
 5. When the child loses her lines, what helps is a horse that comes and stands quietly beside her.
    Nothing else I do counts, and she is never left stuck.
 6. The couple talk about what I really did, and never about something I didn't.
+
+## Other rules that a player would notice
+
+- After each cue ends there's one free beat, in which the next is given. It can't be met, or answered
+  wrongly, until the beat after that.
+- A cue waits between 5 and 12 beats. Then the cast covers for the horse, and the plot goes on as if
+  it had been met. If Posy's wait runs out, Len gives her the line from row three.
+- An end that was left doing the right thing meets a cue, whichever end the actor is in.
+- Quiet means a head that's still, nuzzling or bowed, and a rear that's still or sitting. Steering
+  isn't quiet. Posy's three quiet beats needn't be in a row, and don't use up her wait.
+- The key is hung, and Posy stands, away from wherever the horse is. Only the head is told where.
+  Nothing is random.
+- Each mishap counts once, and never costs a cue. Wrecked scenery stays wrecked. A last bow taken
+  while dancing is both a bow and a mishap.
+- The game never shows the other end's instruction. Three beats after a wriggle it may drop a hint,
+  and the rear always hears the head neigh.
+- `quit`, or the end of the input, goes straight to the couple, who talk about what was played.
+  Nothing is saved.
+- A line gives one command. Words that the game doesn't know are skipped, and a line with "and",
+  "then" or a negation is refused.
