@@ -139,3 +139,9 @@ test "a repeated instruction carries on, and doesn't start again" {
   expect game.type_in("wriggle, nod, nod").starts_with("You go on nodding.")
   expect game.type_in("swish").starts_with("You can't reach the hind legs")
 }
+
+test "a player who types the Dame's own words at the curtain call takes the bow" {
+  var game = started()
+  ending = game.type_in(flawless.replace("bow", "take a bow"))
+  expect ending.contains("a proper bow") and ending.contains("Every cue, and nothing broken")
+}

@@ -23,3 +23,25 @@ test "bytes that aren't text, and the end of the input, are both taken calmly" w
     expect run.stdout.contains("You unbutton the horse")
   })
 }
+
+// Plays commands that are separated by commas, and returns all that the program printed.
+fn transcript(lines: Str) -> Text {
+  run = run_command("", input: "{lines.replace(", ", "\n")}\n")
+  expect run.exit_code == 0 and run.stderr == ""
+  run.stdout
+}
+
+test "a night with \"take\" in it reads just as it does in plain words" with scenarios {
+  to_curtain_call = "trot, wriggle, right, wait, stop, nod, stop, shake, wriggle, dance, wriggle, "
+    + "neigh, stop, wriggle, trot, wriggle, left, bite, right, wait, wait, stop, wriggle, kick, "
+    + "trot, wriggle, left, wait, stop, wriggle, sit, trot, wriggle, left, wait, stop, wriggle, "
+    + "stop, wait, wait, wait, dance, stop, wriggle"
+  (typed, plain) = each(
+    ("wriggle, take a bow, quit", "wriggle, bow, quit"),
+    ("trot, wriggle, right, wait, Take your bow!, quit", "trot, wriggle, right, wait, bow, quit"),
+    ("trot, wriggle, take a step right, take a look, quit", "trot, wriggle, right, wait, quit"),
+    ("take a bow, wriggle, take the key, quit", "bow, wriggle, bite, quit"),
+    ("{to_curtain_call}, take a bow", "{to_curtain_call}, bow"),
+  )
+  scenarios.run(main, autostart: false, () => { expect transcript(typed) == transcript(plain) })
+}
