@@ -1,4 +1,7 @@
+import ./cues { Cue }
 import ./horse { HeadAct, RearAct }
+import ./play/moonrise
+import ./script
 
 test "every instruction can be given by its name, from either end" {
   head = each(HeadAct.all)
@@ -49,4 +52,146 @@ test "a doubtful line is never acted on" {
 
 test "any line gets an answer, whatever its case" (line: Text, occupied: End) {
   expect understand(line, occupied) == understand(line.upper_ascii(), occupied)
+}
+
+const action_words = """
+  left l right r nod nodding yes shake shaking no refuse neigh neighing whinny sing singing bite
+  biting grab eat nuzzle nuzzling comfort kiss bow bowing trot trotting walk gallop run dance dancing
+  hornpipe polka kick kicking buck sit sitting swish swishing wag wriggle w wiggle switch swap wait z
+  look listen watch stop stand still stay halt whoa head front forward forwards rear back backward
+  backwards nod? kick? look…
+  """
+
+// One word of each kind, to stand on either side of an action.
+const company = "the nod bite kick wriggle wait stop head back go help quit and not bow?"
+
+test "\"take\" changes nothing, anywhere in a line that names an action" {
+  occupied = each(End.all)
+  for action in action_words.words() {
+    for before in company.words() {
+      for after in company.words() {
+        words = [before, action, after]
+        for at in 0..=words.size {
+          line = "{words[..at].join(" ")} take {words[at..].join(" ")}"
+          expect (line, understand(line, occupied)) == (line, understand(words.join(" "), occupied))
+        }
+      }
+    }
+  }
+}
+
+test "\"take\" changes nothing in front of an action that stands alone" {
+  action = each(action_words.words().list())
+  filler = each("", "a", "a step", "take the")
+  occupied = each(End.all)
+  expect understand("take {filler} {action}", occupied) == understand(action, occupied)
+}
+
+test "\"take\" bites when the line names no other action" {
+  line = each(
+    "take",
+    "take key",
+    "Take the key!",
+    "take the key?",
+    "take the key ?",
+    "go take the key",
+    "help me take it",
+    "take the exit",
+    "take a nap",
+  )
+  expect understand(line, each(End.all)) == :act(:tell_head(:bite))
+}
+
+expect understand("don't take the key", :head) == :unclear(:unknown)
+expect understand("go and take the key", :head) == :unclear(:several)
+
+test "a bow can be taken with any capitals and punctuation" {
+  mark = each("!\"#$%&'()*+,-./:;<=>?@[\\]^_`\{|}~…“”‘’—¿".char_list())
+  whose = each("a", "your", "A", "Your")
+  line = each(
+    "take {whose} bow{mark}",
+    "{mark}TAKE {whose} BOW{mark}{mark}",
+    "Take{mark} {whose} Bow {mark}",
+    "take{mark}{whose}{mark}bow",
+  )
+  expect understand(line, each(End.all)) == :act(:tell_head(:bow))
+}
+
+// The plain word for each action that the cast asks for during a cue.
+table asked_for(cue: Cue) -> Str {
+  :entrance => "trot right whoa"
+  :witness  => "nod"
+  :offer    => "shake"
+  :hornpipe => "dance neigh"
+  :key      => "bite look"
+  :door     => "right kick"
+  :tunnel   => "sit"
+  :speech   => "stand still"
+  :polka    => "dance"
+  :bow      => "still bow"
+}
+
+// Every speech that's made during a cue, and each of its sentences and clauses.
+fn quotations(cue: Cue) -> Set<Text> {
+  passage = script.passage(cue, :pump)
+  var beats = passage.calls + [passage.managed], quotes = Set<Text>()
+  if cue == :speech { beats.push(moonrise.fidgeting()) }
+  for beat in beats {
+    heard = beat.heard.replace("\n  ", " ")
+    for line in heard.lines() {
+      (_speaker, some(speech)) = line.cut(':') else continue
+      pieces = speech.split_in(ascii_set(".!?")) + speech.split_in(ascii_set(".!?,:"))
+      quotes.add("{speech.trim()}")
+      for piece in pieces { quotes.add("{piece.trim()}") }
+    }
+  }
+
+  quotes
+}
+
+// These have no "take", so they're to be read as they always were. See the first question in
+// NOTES.md.
+const known_misreadings: List<(Text, End, Command)> = [
+  ("The back half trots", :head, :wriggle),
+  ("No. This tower wants a kick from a professional.", :head, :tell_head(:shake)),
+  ("Still locked! Only a kick will open this tower!", :head, :tell_rear(:still)),
+  ("Still locked! Only a kick will open this tower!", :rear, :tell_rear(:still)),
+  ("While we wait for this tower to get its kick, a word about the roof fund.", :head, :wait),
+  ("While we wait for this tower to get its kick, a word about the roof fund", :head, :wait),
+  ("While we wait for this tower to get its kick", :head, :wait),
+  ("Oh no he won't sit on the trapdoor!", :head, :tell_head(:shake)),
+  ("Oh no he won't sit on the trapdoor", :head, :tell_head(:shake)),
+  (
+    "My cloak is caught! There is still just time to sit on this trapdoor!",
+    :head,
+    :tell_rear(:still),
+  ),
+  (
+    "My cloak is caught! There is still just time to sit on this trapdoor!",
+    :rear,
+    :tell_rear(:still),
+  ),
+  ("There is still just time to sit on this trapdoor", :head, :tell_rear(:still)),
+  ("There is still just time to sit on this trapdoor", :rear, :tell_rear(:still)),
+  ("No tricks. Stand by her, quietly.", :head, :tell_head(:shake)),
+  ("No tricks. Stand by her, quietly.", :rear, :tell_head(:shake)),
+]
+
+test "the cast's own words get the action that they ask for, or are refused" {
+  var misreadings = List<(Text, End, Command)>()
+  for cue in Cue.all {
+    for quote in quotations(cue) {
+      asked = asked_for(cue).words().filter(word => quote.lower_ascii().contains(word))
+      if asked.is_empty() { continue }
+      for occupied in End.all {
+        :act(command) = understand(quote, occupied) else continue
+        if not asked.any(word => understand(word, occupied) == :act(command)) {
+          misreadings.push((quote, occupied, command))
+        }
+      }
+    }
+  }
+
+  expect misreadings.filter(found => not known_misreadings.has(found)) == []
+  expect misreadings == known_misreadings
 }
