@@ -1,4 +1,5 @@
 // Works out what the player means by a typed line.
+import unicode
 import ./horse { Command, End }
 
 pub type Request = act(Command) | help | quit | unclear(Doubt)
@@ -46,7 +47,7 @@ const separators = ascii_set_where(c => c is not 'a'..='z' | '?')
 pub fn understand(line: Str, occupied: End) -> Request {
   if line.is_blank() { return :act(:wait) }
 
-  words = line.lower_ascii().split_in(separators).filter_map(word => meaning(word))
+  words = known_words(line.lower_ascii())
   if words.has(:negation) { return :unclear(:unknown) }
   if words.has(:joiner) { return :unclear(:several) }
   if words == [:help] { return :help }
@@ -69,6 +70,33 @@ pub fn understand(line: Str, occupied: End) -> Request {
   if chosen is not none or destination is not none { return :act(:wriggle) }
   :unclear(if words.has(:somewhere) { :which_way } else { :unknown })
 }
+
+// "Take" is a bite only when the line names no other action. Otherwise it's skipped.
+fn known_words(line: Str) -> List<Word> {
+  // `separators` leaves some marks on a word, as in "bow?" or "look…". Such a word isn't acted on,
+  // but it still names its action. The Dame's own phrase is the exception, and always works.
+  letters = letters_only(line)
+  bare_words = letters.words().list()
+  if bare_words is ["take", "a" | "your", "bow"] { return [:command(:tell_head(:bow))] }
+
+  has_other_action = bare_words.any(word => word != "take" and names_action(word))
+  line.split_in(separators).filter_map(word => {
+    if word == "take" and has_other_action { none } else { meaning(word) }
+  })
+}
+
+// Puts a space in place of everything that isn't a letter.
+fn letters_only(line: Str) -> Text {
+  var letters = ""
+  for c in line.chars {
+    letters.push_char(if unicode.is_letter(c) { c } else { ' ' })
+  }
+
+  letters
+}
+
+// The name of an end counts, since by itself it's a wriggle.
+fn names_action(word: Str) -> Bool { meaning(word) is some(:command(_) | :stop | :toward(_)) }
 
 fn stop_order(end: End) -> Command {
   if end == :head { :tell_head(:still) } else { :tell_rear(:still) }

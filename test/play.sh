@@ -29,3 +29,7 @@ expect_text "Not one cue"
 { yes 'rhubarb' | head -n 1250000 | tr '\n' ' '; echo trot; } | "$PROGRAM" > out
 expect_text "[REAR, trotting]"
 expect_text "before the end of Scene One"
+
+# So is one that says "take" two million times before it names its action.
+{ yes 'take' | head -n 2000000 | tr '\n' ' '; echo trot; } | "$PROGRAM" > out
+expect_text "[REAR, trotting]"
