@@ -2,6 +2,16 @@
 
 ## Open questions about the spec
 
+- Should a whole speech with a stray word in it be refused? Rule 7 says that the cast's words never
+  get another action, but a line without "take" is also to keep its reading. We keep the reading, and
+  take rule 7 to be about the request itself, such as "stand by her, quietly". So these still go
+  wrong, and `known_misreadings` in src/typing.tests has them exactly:
+  - In either end, "No tricks. Stand by her, quietly." shakes the head. "Still locked! Only a kick…"
+    and "There is still just time to sit…" are `stop` for the rear.
+  - In the head only, "No. This tower wants a kick…" and "Oh no he won't sit…" shake it, "While we
+    wait for this tower to get its kick…" waits, and "The back half trots" wriggles.
+- `take a bow?` bows, since its punctuation isn't to matter, but `a bow?` has no "take" and is still
+  refused. That bends rule 8, for "a bow" and "your bow" alone. Should "?" be skipped on every word?
 - "The play moves on with each typed command." Does a typing mistake count? We say no. `help`, and a
   line that the game can't make out, cost nothing. Everything else costs a beat, even looking,
   wriggling to the other end, or giving an order that only the other end could take.
@@ -19,6 +29,9 @@
 5. When the child loses her lines, what helps is a horse that comes and stands quietly beside her.
    Nothing else I do counts, and she is never left stuck.
 6. The couple talk about what I really did, and never about something I didn't.
+7. If I type the words in which the cast asks me for an action, the horse never does some other
+   action instead. At worst the line is refused and costs no beat.
+8. Putting "take" in front of a line that names an action never changes what the horse does.
 
 ## Other rules that a player would notice
 
@@ -37,5 +50,8 @@
   and the rear always hears the head neigh.
 - `quit`, or the end of the input, goes straight to the couple, who talk about what was played.
   Nothing is saved.
-- A line gives one command. Words that the game doesn't know are skipped, and a line with "and",
-  "then" or a negation is refused.
+- "Don't" and "never" get a line refused, as "not" does.
+- Beside "take", stopping, waiting, wriggling and naming an end all count as actions, so `take a step
+  back` is `back`. `help`, `quit` and a bare "go" or "turn" don't, so `go take the key` bites.
+- A word that touches "?" or a mark outside ASCII is skipped, so `nod?` and `take a look…` are
+  refused. `take a bow` and `take your bow` work with any punctuation.
