@@ -56,8 +56,9 @@ test "the rear can find the trapdoor by itself, if the head was left steering" {
   expect show.play(:tell_rear(:sit)).progress == :managed
 }
 
+// She only ever stands at one side of the stage or the other.
 fn beside_posy(horse: Horse) -> Performance {
-  Performance { cue: :speech, horse, calls: 1, spot: horse.mark }
+  Performance { cue: :speech, horse: Horse { ..horse, mark: :gate }, calls: 1, spot: :gate }
 }
 
 test "Posy finds her lines after three quiet beats" {
