@@ -40,10 +40,40 @@ pub fn Game.new() -> Game { Game { show: Performance.new() } }
 pub fn Game.is_over(self) -> Bool { @has_quit or @show.cue is none }
 
 // The curtain goes up by itself, so the first command already has a cue to answer.
-pub fn Game.start(edit self) -> List<Text> { ["{prologue}", "{help}"] + @play(:wait) }
+pub fn Game.start(edit self) -> List<Text> {
+  require not @is_over()
+
+  claim @show == (old @show).after(:wait)
+  claim every noticed(_, end) returned _ { end == @show.horse.occupied }
+  claim any noticed(_, _) returned told {
+    result == ["{prologue}", "{help}"] + told + last_word(@show)
+  }
+
+  ["{prologue}", "{help}"] + @play(:wait)
+}
+
+// The couple have their say once the curtain is down, and not before.
+spec fn last_word(show: Performance) -> [Text] {
+  if show.cue is none { afterward.talk(show) } else { [] }
+}
 
 pub fn Game.answer(edit self, line: Str) -> List<Text> {
   require not @is_over()
+
+  spec request = typing.understand(line, old @show.horse.occupied)
+
+  // A command is exactly one beat of the play, and no other line touches it.
+  claim @show == if request is :act(command) { (old @show).after(command) } else { old @show }
+  claim @is_over() == (request == :quit or @show.cue is none)
+
+  // All that's told of the play is what `noticed` gave for the end that the actor is now in.
+  claim every noticed(_, end) returned _ { end == @show.horse.occupied }
+  claim match request {
+    :act(_) => any noticed(_, _) returned told { result == told + last_word(@show) }
+    :help => any noticed(_, _) returned told { result == ["{help}"] + told }
+    :unclear(doubt) => result == ["{doubt.reply}"]
+    :quit => result == afterward.talk(@show)
+  }
 
   match typing.understand(line, @show.horse.occupied) {
     :act(command) => @play(command)
@@ -54,6 +84,8 @@ pub fn Game.answer(edit self, line: Str) -> List<Text> {
 }
 
 pub fn Game.leave(edit self) -> List<Text> {
+  claim @is_over() and @show == old @show and result == afterward.talk(@show)
+
   @has_quit = true
   afterward.talk(@show)
 }

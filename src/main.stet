@@ -2,8 +2,28 @@
 import io
 import unicode/wrapping
 import ./game { Game }
+import ./typing
 
 const page_width = 79.0
+
+// The player is shown only what the game gave, since that's all that has been through the senses.
+claim never uses Stdout except [print]
+
+claim before print(paragraphs) {
+  last Game.start returned paragraphs
+    or last Game.answer returned paragraphs
+    or last Game.leave returned paragraphs
+}
+
+// The game is given what the player typed.
+claim before Game.answer(_, line) {
+  last io.Reader.read_line returned some(typed) and line == typed.utf8_lossy()
+}
+
+// The couple are called in early only when the player quits, or the input ends.
+claim before Game.leave(_) {
+  last io.Reader.read_line returned none or last typing.understand returned :quit
+}
 
 // Returns the rows to print, with a blank one after each paragraph.
 fn lay_out(paragraphs: [Text]) -> List<Text> {
@@ -14,10 +34,17 @@ fn lay_out(paragraphs: [Text]) -> List<Text> {
 }
 
 fn print(paragraphs: [Text]) {
+  claim io.printed() == lay_out(paragraphs).flat_map(row => "{row}\n".bytes)
+
   for row in lay_out(paragraphs) { Console.print(row) }
 }
 
-fn main() {
+// `uses` keeps standard error and files from becoming another way to tell the player something.
+fn play_night() uses Console, Stdin, files.read {
+  // There's one game, and each of its answers is printed.
+  claim Game.new.calls.size <= 1, Game.start.calls.size <= 1
+  claim after Game.answer(_, _) returned paragraphs { print(paragraphs) called }
+
   var game = Game.new(), input = io.stdin()
   print(game.start())
   while not game.is_over() {
@@ -28,3 +55,5 @@ fn main() {
     }
   }
 }
+
+fn main() { play_night() }

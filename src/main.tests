@@ -2,6 +2,28 @@ import server/scenarios { becomes_true, run_command, start_command }
 
 expect lay_out(["one\n  two\nthree", "four"]) == ["one two", "three", "", "four", ""]
 
+type Gap = space | new_line | continuation | new_paragraph
+type WordSize = Int where 1 <= it <= 79
+
+test "laying out keeps every word in order, and fits the page" (prose: List<(WordSize, Gap)>) {
+  var paragraphs = List<Text>(), paragraph = "Start", words: List<Text> = ["Start"]
+  for at, (size, gap) in prose {
+    word = "{at % 10}".pad_end(size, 'x')
+    words.push(word)
+    match gap {
+      :space => paragraph += " {word}"
+      :new_line => paragraph += "\n{word}"
+      :continuation => paragraph += "\n  {word}"
+      :new_paragraph => paragraphs.push(replace(edit paragraph, word))
+    }
+  }
+
+  rows = lay_out(paragraphs + [paragraph])
+  expect rows.join(" ").words().list().join(" ") == words.join(" ")
+  expect rows.all(row => row.size < 80)
+  expect rows.count(row => row.is_empty()) == paragraphs.size + 1
+}
+
 test "each line is answered before the next is read" with scenarios {
   scenarios.run(main, autostart: false, () => {
     game = start_command("")

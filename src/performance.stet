@@ -46,6 +46,15 @@ pub spec fn Performance.beats_left(self) -> Int {
   longest_cue * (Cue.all.size - Int(cue)) - @calls - @held
 }
 
+// `play` as a value, for claims, which can't make a call that edits.
+pub fn Performance.after(self, command: Command) -> Performance {
+  require @cue is not none
+
+  var next = self
+  _ = next.play(command)
+  next
+}
+
 pub fn Performance.play(edit self, command: Command) -> Turn {
   require @cue is not none
 
