@@ -1,8 +1,8 @@
 // Turns each typed line into the paragraphs that answer it.
 import ./afterward
 import ./costume
-import ./horse { Command }
-import ./performance { Performance }
+import ./horse { Command, End }
+import ./performance { Performance, Turn }
 import ./senses { Notice, noticed }
 import ./stage
 import ./typing
@@ -44,12 +44,21 @@ pub fn Game.start(edit self) -> List<Text> {
   require not @is_over()
 
   claim @show == (old @show).after(:wait)
+  claim every Performance.play(_, _) returned turn { tells_of(result, turn, @show.horse.occupied) }
   claim every noticed(_, end) returned _ { end == @show.horse.occupied }
   claim any noticed(_, _) returned told {
     result == ["{prologue}", "{help}"] + told + last_word(@show)
   }
 
   ["{prologue}", "{help}"] + @play(:wait)
+}
+
+// The rear hears the turn's beat of the script. The head sees it.
+spec fn tells_of(paragraphs: [Text], turn: Turn, end: End) -> Bool {
+  match end {
+    :rear => paragraphs.has(stage.scripted(turn).heard)
+    :head => paragraphs.has(stage.scripted(turn).seen)
+  }
 }
 
 // The couple have their say once the curtain is down, and not before.
@@ -65,6 +74,9 @@ pub fn Game.answer(edit self, line: Str) -> List<Text> {
   // A command is exactly one beat of the play, and no other line touches it.
   claim @show == if request is :act(command) { (old @show).after(command) } else { old @show }
   claim @is_over() == (request == :quit or @show.cue is none)
+
+  // No cue is kept from the player.
+  claim every Performance.play(_, _) returned turn { tells_of(result, turn, @show.horse.occupied) }
 
   // All that's told of the play is what `noticed` gave for the end that the actor is now in.
   claim every noticed(_, end) returned _ { end == @show.horse.occupied }
@@ -91,6 +103,8 @@ pub fn Game.leave(edit self) -> List<Text> {
 }
 
 fn Game.play(edit self, command: Command) -> List<Text> {
+  claim every Performance.play(_, _) returned turn { tells_of(result, turn, @show.horse.occupied) }
+
   before = @show.horse
   turn = @show.play(command)
   @beats_since_wriggle = if command == :wriggle { 0 } else { @beats_since_wriggle + 1 }

@@ -9,6 +9,8 @@ import ./senses { Notice, felt, heard, seen }
 
 // `show` is how the turn left things.
 pub fn happenings(before: Horse, turn: Turn, show: Performance) -> List<Notice> {
+  claim result.has(seen(scripted(turn).seen)) and result.has(heard(scripted(turn).heard))
+
   trouble = woven_mishaps(before, turn, show.horse)
   if turn.progress == :called(0) {
     return lead_in(turn, show) + both_ways(scripted(turn)) + trouble
@@ -53,7 +55,7 @@ fn woven(mishap: Mishap, excuse: Str, turn: Turn) -> List<Notice> {
   [seen(accident.seen), heard("{accident.heard}\n{line}")]
 }
 
-fn scripted(turn: Turn) -> Beat {
+pub fn scripted(turn: Turn) -> Beat {
   passage = script.passage(turn.cue, turn.spot)
   match turn.progress {
     :called(call) => passage.calls[call]
