@@ -2,7 +2,7 @@
 import ./afterward
 import ./costume
 import ./horse { Command, End }
-import ./performance { Performance, Turn }
+import ./performance { Performance, Turn, longest_night }
 import ./senses { Notice, noticed }
 import ./stage
 import ./typing
@@ -34,6 +34,7 @@ const help = """
 const beats_to_give_away = 3
 
 pub type Game { show: Performance, beats_since_wriggle: Int = 0, has_quit: Bool = false }
+  claim 0 <= @beats_since_wriggle <= longest_night - @show.beats_left()
 
 pub fn Game.new() -> Game { Game { show: Performance.new() } }
 
@@ -43,6 +44,7 @@ pub fn Game.is_over(self) -> Bool { @has_quit or @show.cue is none }
 pub fn Game.start(edit self) -> List<Text> {
   require not @is_over()
 
+  claim never panics
   claim @show == (old @show).after(:wait)
   claim every Performance.play(_, _) returned turn { tells_of(result, turn, @show.horse.occupied) }
   claim every noticed(_, end) returned _ { end == @show.horse.occupied }
@@ -68,6 +70,8 @@ spec fn last_word(show: Performance) -> [Text] {
 
 pub fn Game.answer(edit self, line: Str) -> List<Text> {
   require not @is_over()
+
+  claim never panics
 
   spec request = typing.understand(line, old @show.horse.occupied)
 
@@ -96,6 +100,7 @@ pub fn Game.answer(edit self, line: Str) -> List<Text> {
 }
 
 pub fn Game.leave(edit self) -> List<Text> {
+  claim never panics
   claim @is_over() and @show == old @show and result == afterward.talk(@show)
 
   @has_quit = true

@@ -41,6 +41,8 @@ fn print(paragraphs: [Text]) {
 
 // `uses` keeps standard error and files from becoming another way to tell the player something.
 fn play_night() uses Console, Stdin, files.read {
+  claim never panics
+
   // There's one game, and each of its answers is printed.
   claim Game.new.calls.size <= 1, Game.start.calls.size <= 1
   claim after Game.answer(_, _) returned paragraphs { print(paragraphs) called }

@@ -3,6 +3,10 @@ import ./cues { Cue }
 import ./horse { Command, Horse, Mark }
 import ./mishaps { Mishap, Situation }
 
+// These are upper bounds, in beats, and only claims use them.
+const longest_cue = 16
+pub const longest_night = longest_cue * Cue.all.size
+
 pub type Performance {
   pub readonly horse: Horse = Horse {},
   pub readonly cue: Cue? = Cue.entrance,        // This is none once the curtain is down.
@@ -18,6 +22,9 @@ pub type Performance {
   claim if @cue is some(cue) and @calls > 0 {
     any mark: Mark { @spot == cue.spot(mark) }
   }
+  claim 0
+    <= @wriggles
+    <= if @cue is some(cue) { longest_cue * Int(cue) + @calls + @held } else { longest_night }
 
 pub data Accident { mishap: Mishap, cue: Cue }
 
@@ -38,11 +45,10 @@ pub fn Performance.has_had(self, mishap: Mishap) -> Bool {
 
 // No performance can go on for more commands than this.
 pub spec fn Performance.beats_left(self) -> Int {
-  claim result >= 0
+  claim 0 <= result <= longest_night
   claim (result == 0) == (@cue is none)
 
   cue = @cue else return 0
-  longest_cue = 16
   longest_cue * (Cue.all.size - Int(cue)) - @calls - @held
 }
 

@@ -15,6 +15,8 @@ pub data Beat { seen: Text, heard: Text }
 pub data Passage { calls: List<Beat>, holding: List<Beat> = [], managed: Beat, covered: Beat }
 
 pub fn passage(cue: Cue, spot: Mark?) -> Passage {
+  claim result.calls.size == cue.patience and result.holding.size == cue.hold
+
   match cue {
     :entrance => green.entrance()
     :witness => inquiry.witness()
