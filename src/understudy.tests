@@ -13,3 +13,13 @@ test "after any muddle, each cue that follows can be managed" (muddle: List<Comm
   while show.calls > 0 { _ = show.play(:wait) }
   while show.cue is not none { expect manages(edit show) }
 }
+
+test "glimpses are enough to get every cue, with a beat wasted on each" (wasted: Command) {
+  var show = Performance.new()
+  while show.cue is not none {
+    _ = show.play(wasted)
+    expect manages_by_glimpses(edit show)
+  }
+
+  expect show.outcomes.count(outcome => outcome.is_managed) == Cue.all.size
+}

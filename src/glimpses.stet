@@ -1,0 +1,39 @@
+// As much of each answer as the understudy is allowed to know. The game itself never calls this.
+import ./cues { Cue }
+import ./horse { HeadAct, Mark, RearAct }
+import ./performance { Performance, Turn }
+
+pub data Pose { head: HeadAct = :still, rear: RearAct = :still }
+
+// What the cast asks for, and where, if they name a place.
+pub data Errand { pose: Pose, place: Mark? = none }
+
+pub table errand_for(cue: Cue) -> Errand {
+  :entrance => Errand { pose: Pose {}, place: :trapdoor }
+  :witness  => Errand { pose: Pose { head: :nod } }
+  :offer    => Errand { pose: Pose { head: :shake } }
+  :hornpipe => Errand { pose: Pose { head: :neigh, rear: :dance } }
+  :key      => Errand { pose: Pose { head: :bite } }
+  :door     => Errand { pose: Pose { rear: :kick }, place: :tower }
+  :tunnel   => Errand { pose: Pose { rear: :sit }, place: :trapdoor }
+  :speech   => Errand { pose: Pose {} }
+  :polka    => Errand { pose: Pose { rear: :dance } }
+  :bow      => Errand { pose: Pose { head: :bow } }
+}
+
+// Each end is told its own instruction, and where the horse is. Only the head is shown the
+// `target`, which is the key or Posy, and only the rear hears the errand.
+pub type Glimpse =
+  | from_head(act: HeadAct, mark: Mark, target: Mark?)
+  | from_rear(act: RearAct, mark: Mark, errand: Errand?)
+
+// `show` is how the turn left things.
+pub fn glimpse(turn: Turn, show: Performance) -> Glimpse {
+  horse = show.horse
+  target: Mark? = if show.cue is some(:key | :speech) { show.spot } else { none }
+  errand: Errand? = if turn.progress is :called(_) { errand_for(turn.cue) } else { none }
+  match horse.occupied {
+    :head => :from_head(horse.head, horse.mark, target)
+    :rear => :from_rear(horse.rear, horse.mark, errand)
+  }
+}
