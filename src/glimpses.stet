@@ -1,4 +1,5 @@
 // As much of each answer as the understudy is allowed to know. The game itself never calls this.
+// glimpses.tests reads the same facts out of the words that are printed.
 import ./cues { Cue }
 import ./horse { HeadAct, Mark, RearAct }
 import ./performance { Performance, Turn }

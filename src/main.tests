@@ -1,4 +1,8 @@
 import server/scenarios { becomes_true, run_command, start_command }
+import ./horse { Command }
+import ./reader { ends_a_cue, read_glimpse }
+import ./tour { line_for }
+import ./understudy { Understudy }
 
 expect lay_out(["one\n  two\nthree", "four"]) == ["one two", "three", "", "four", ""]
 
@@ -66,4 +70,31 @@ test "a night with \"take\" in it reads just as it does in plain words" with sce
     ("{to_curtain_call}, take a bow", "{to_curtain_call}, bow"),
   )
   scenarios.run(main, autostart: false, () => { expect transcript(typed) == transcript(plain) })
+}
+
+// Between each cue and the next, the player types one of `slips` and forgets everything.
+test "a player who only reads the screen gets every cue" (slips: [Command; 9]) with scenarios {
+  scenarios.run(main, autostart: false, () => {
+    game = start_command("")
+    expect becomes_true(1s, () => game.stdout().contains("[REAR"))
+    var player = Understudy.new(), cues_ended = 0, has_to_slip = false
+    while not game.stdout().contains("THE END") {
+      read_so_far = game.stdout().size
+      command = if has_to_slip { slips[cues_ended - 1] } else { player.next_move() }
+      game.type_text("{line_for(command)}\n")
+      expect becomes_true(1s, () => game.stdout().size > read_so_far)
+      answer = game.stdout()[read_so_far..].trim().split_text("\n\n").map(part => "{part}")
+      if ends_a_cue(answer) {
+        cues_ended += 1
+        has_to_slip = true
+      } else if has_to_slip {
+        player = Understudy.new()
+        has_to_slip = false
+      } else {
+        player.learn(read_glimpse(answer) else panic("there are no bearings"))
+      }
+    }
+
+    expect game.stdout().contains("LEN: Every cue")
+  })
 }

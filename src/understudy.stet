@@ -39,7 +39,7 @@ pub fn manages_by_glimpses(edit show: Performance) -> Bool {
   claim never panics
 
   cue = show.cue else panic("the curtain is down")
-  var understudy = Understudy {}
+  var understudy = Understudy.new()
   loop {
     invariant show.cue == cue
     invariant understudy.is_right_about(show)
@@ -62,6 +62,8 @@ pub type Understudy {
   target: Mark? = none,
   errand: Errand? = none,
 }
+
+pub fn Understudy.new() -> Understudy { Understudy {} }
 
 pub fn Understudy.learn(edit self, glimpse: Glimpse) {
   match glimpse {

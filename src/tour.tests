@@ -1,0 +1,77 @@
+// Takes the real Game through every position that a player can get it into.
+import ./cues { Cue }
+import ./game { Game }
+import ./horse { Command, End, HeadAct, Horse, Mark, RearAct }
+import ./performance { Performance, Progress, Turn }
+
+pub const commands: List<Command> = [Command.wriggle, Command.wait]
+  + HeadAct.all.map(act => Command.tell_head(act))
+  + RearAct.all.map(act => Command.tell_rear(act))
+
+// "Still" by itself would stop whichever end the actor is in.
+pub fn line_for(command: Command) -> Text {
+  match command {
+    :tell_head(:still) => "stop the head"
+    :tell_rear(:still) => "stop the rear"
+    :tell_head(act) => "{act.name}"
+    :tell_rear(act) => "{act.name}"
+    :wriggle => "wriggle"
+    :wait => "wait"
+  }
+}
+
+// A position leaves out the record of the night, so each is seen with only one list of mishaps.
+data Position { horse: Horse, cue: Cue, progress: Progress, calls: Int, held: Int, spot: Mark? }
+
+// Calls `visit` with the turn that first reached each position, the Performance that it left, and
+// the paragraphs that the game answered with.
+pub fn visit_every_position(visit: fn(Turn, Performance, [Text])) {
+  var game = Game.new(), visited = Set<Position>()
+  _ = game.start()
+  var pending: List<(Game, Performance)> = [(game, Performance.new().after(:wait))]
+  while pending.pop() is some((earlier_game, earlier)) {
+    for command in commands {
+      var show = earlier
+      turn = show.play(command)
+      position = Position {
+        horse: show.horse,
+        cue: turn.cue,
+        progress: turn.progress,
+        calls: show.calls,
+        held: show.held,
+        spot: turn.spot,
+      }
+
+      if visited.has(position) { continue }
+
+      visited.add(position)
+      var next = earlier_game
+      visit(turn, show, next.answer(line_for(command)))
+      if show.cue is not none { pending.push((next, show)) }
+    }
+  }
+}
+
+test "the tour gets to every beat of every cue, in both ends" {
+  var beats = Set<(Cue, Progress, End)>()
+  visit_every_position((turn, show, _) => {
+    beats.add((turn.cue, turn.progress, show.horse.occupied))
+  })
+
+  var missed = List<(Cue, Progress, End)>()
+  for cue in Cue.all {
+    var all: List<Progress> = [:managed, :covered]
+    for call in 0..cue.patience { all.push(:called(call)) }
+    for beat in 0..cue.hold { all.push(:holding(beat)) }
+    for progress in all {
+      for end in End.all {
+        if not beats.has((cue, progress, end)) { missed.push((cue, progress, end)) }
+      }
+    }
+  }
+
+  // The very first call is made before anything is typed. A biting head can't steer, so the bite
+  // that gets the key is always given on the spot, from the head.
+  expect missed
+    == [(:entrance, :called(0), :head), (:entrance, :called(0), :rear), (:key, :managed, :rear)]
+}
