@@ -1,6 +1,6 @@
 // What it's like inside the horse, whatever the play is doing.
 import ./horse { Command, HeadAct, Horse, Mark, RearAct }
-import ./senses { Notice, felt, heard, seen, underfoot }
+import ./senses { Notice, felt, heard, noticed, seen, underfoot }
 
 // `horse` is how the command left things.
 pub fn sensations(before: Horse, command: Command, horse: Horse) -> List<Notice> {
@@ -102,4 +102,18 @@ pub fn bearings(horse: Horse, view: Str) -> List<Notice> {
     seen("[HEAD, {horse.head.doing}]\n{view}"),
     underfoot("[REAR, {horse.rear.doing}]\nUnderfoot: {boards(horse.mark)}."),
   ]
+}
+
+// The rear's bearings have nothing of the view or the head in them.
+pub proof fn rear_bearings_are_its_own(a: Horse, b: Horse, view_a: Str, view_b: Str) {
+  require a.rear == b.rear and a.mark == b.mark
+
+  claim noticed(bearings(a, view_a), :rear) == noticed(bearings(b, view_b), :rear)
+}
+
+// The head's bearings say nothing of what the rear is doing.
+pub proof fn head_bearings_are_its_own(a: Horse, b: Horse, view: Str) {
+  require a.head == b.head
+
+  claim noticed(bearings(a, view), :head) == noticed(bearings(b, view), :head)
 }
