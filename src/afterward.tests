@@ -1,4 +1,9 @@
+import ./diary { Diary }
+import ./game { Game }
 import ./horse { Command, Horse }
+import ./reader { ends_a_cue, read_glimpse }
+import ./tour { line_for }
+import ./understudy { Understudy }
 
 fn performed(commands: [Command]) -> Performance {
   var show = Performance.new()
@@ -53,4 +58,62 @@ test "they pass on the half of the moonrise that the actor missed" {
   up_front = Outcome { ..outcome, horse: Horse { occupied: :head } }
   expect remark(:outcome(outcome)).contains("you won't have seen")
   expect remark(:outcome(up_front)).contains("I'll stand here quietly with you")
+}
+
+// `ending` is the last answer of a night in which `lines` were typed.
+fn expect_true_account(lines: [Text], ending: [Text]) {
+  heading = ending.find("--- Afterward ---") else panic("they said nothing")
+  paragraphs = ending[heading + 1..].map(paragraph => paragraph.replace("\n  ", " "))
+  remarks = Diary.of(lines).talk()
+  expect paragraphs.size == remarks.size
+  for at, remark in remarks {
+    for phrase in remark { expect paragraphs[at].contains(phrase) }
+  }
+}
+
+test "wherever the night ends, they credit and blame just what was typed" {
+  tour.visit_every_position(stop => {
+    var game = stop.game
+    expect_true_account(stop.lines, if game.is_over() { stop.answer } else { game.answer("quit") })
+  })
+}
+
+// Drawn commands alone would hardly ever get a cue, so the understudy lends a hand with each.
+data Attempt { good_moves: GoodMoves, slips: Slips, recovers: Bool }
+type GoodMoves = Int where 0 <= it <= 10
+type Slips = List<Slip> where it.size <= 6
+type Slip = command(Command) | help | nonsense
+
+// Returns the lines that it typed, and the answer to the last, which ended the cue.
+fn attempt_cue(edit game: Game, attempt: Attempt) -> (List<Text>, List<Text>) {
+  var lines = List<Text>(), player = Understudy.new()
+  loop {
+    slip = attempt.slips.get(lines.size - attempt.good_moves)
+    line: Text = match slip {
+      some(:command(command)) => line_for(command)
+      some(:help) => "help"
+      some(:nonsense) => "rhubarb"
+      none if lines.size < attempt.good_moves or attempt.recovers => line_for(player.next_move())
+      none => "wait"
+    }
+
+    lines.push(line)
+    answer = game.answer(line)
+    if ends_a_cue(answer) { return (lines, answer) }
+    if slip is not some(:help | :nonsense) and read_glimpse(answer) is some(glimpse) {
+      player.learn(glimpse)
+    }
+  }
+}
+
+test "after a whole night, they credit and blame just what was typed" (attempts: [Attempt; 10]) {
+  var game = Game.new(), typed = List<Text>()
+  var ending = game.start()
+  for attempt in attempts {
+    (lines, answer) = attempt_cue(edit game, attempt)
+    typed += lines
+    ending = answer
+  }
+
+  expect_true_account(typed, ending)
 }

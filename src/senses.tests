@@ -7,12 +7,13 @@ import ./mishaps { Mishap }
 import ./play/ad_libs
 import ./play/moonrise
 import ./script { Beat }
-import ./tour
+import ./tour { Stop }
 
 // Every paragraph that reached an end on the tour, up to the curtain, and all of the costume's.
 fn told_to(end: End) -> Set<Text> {
   var told = Set<Text>()
-  tour.visit_every_position((_, show, answer) => {
+  tour.visit_every_position(stop => {
+    Stop { show, answer, .. } = stop
     on_stage = answer[..answer.find("--- Afterward ---") else answer.size]
     if show.horse.occupied == end { told.extend(on_stage) }
   })
@@ -144,7 +145,8 @@ test "the head is told of no sound" {
 
 test "the rear finds out where the key or Posy is only by getting there" {
   close_by = moonrise.fidgeting().heard
-  tour.visit_every_position((turn, show, answer) => {
+  tour.visit_every_position(stop => {
+    Stop { turn, show, answer, .. } = stop
     if turn.cue is :key | :speech and show.horse.occupied == :rear {
       if turn.spot is some(spot) and spot != show.horse.mark {
         expect not answer.has(close_by) and not mentions(answer.join(" "), spot.name)

@@ -23,13 +23,16 @@ pub fn line_for(command: Command) -> Text {
 // A position leaves out the record of the night, so each is seen with only one list of mishaps.
 data Position { horse: Horse, cue: Cue, progress: Progress, calls: Int, held: Int, spot: Mark? }
 
-// Calls `visit` with the turn that first reached each position, the Performance that it left, and
-// the paragraphs that the game answered with.
-pub fn visit_every_position(visit: fn(Turn, Performance, [Text])) {
-  var game = Game.new(), visited = Set<Position>()
-  _ = game.start()
-  var pending: List<(Game, Performance)> = [(game, Performance.new().after(:wait))]
-  while pending.pop() is some((earlier_game, earlier)) {
+// A position, as it was first reached: by typing `lines`, the last of which got `answer`.
+pub data Stop { lines: List<Text>, answer: List<Text>, turn: Turn, show: Performance, game: Game }
+
+pub fn visit_every_position(visit: fn(Stop)) {
+  var first_game = Game.new(), visited = Set<Position>()
+  _ = first_game.start()
+  var pending: List<(List<Text>, Performance, Game)> = [
+    ([], Performance.new().after(:wait), first_game),
+  ]
+  while pending.pop() is some((earlier_lines, earlier, earlier_game)) {
     for command in commands {
       var show = earlier
       turn = show.play(command)
@@ -45,16 +48,19 @@ pub fn visit_every_position(visit: fn(Turn, Performance, [Text])) {
       if visited.has(position) { continue }
 
       visited.add(position)
-      var next = earlier_game
-      visit(turn, show, next.answer(line_for(command)))
-      if show.cue is not none { pending.push((next, show)) }
+      var game = earlier_game
+      answer = game.answer(line_for(command))
+      lines = earlier_lines + [line_for(command)]
+      visit(Stop { lines, answer, turn, show, game })
+      if show.cue is not none { pending.push((lines, show, game)) }
     }
   }
 }
 
 test "the tour gets to every beat of every cue, in both ends" {
   var beats = Set<(Cue, Progress, End)>()
-  visit_every_position((turn, show, _) => {
+  visit_every_position(stop => {
+    Stop { turn, show, .. } = stop
     beats.add((turn.cue, turn.progress, show.horse.occupied))
   })
 

@@ -1,0 +1,236 @@
+// A plain model of the night, which goes by the typed lines and says what the couple should bring
+// up. It imports nothing, so that a slip in the game's rules can't be in here too.
+
+const places = ["gate", "pump", "trapdoor", "haystack", "tower"]
+
+table Job  | scene: Str | beats: Int | credit: Str {
+  entrance | "One"      | 7          | "When you came out to the trapdoor"
+  witness  | "Two"      | 6          | "So that's what the nod's for"
+  offer    | "Two"      | 5          | "you shook your head at him"
+  hornpipe | "Three"    | 6          | "Dancing and neighing, on your own"
+  key      | "Three"    | 10         | "You took that key off"
+  door     | "Four"     | 11         | "Lovely kick, on the door"
+  tunnel   | "Four"     | 9          | "You sat on the vicar"
+  posy     | "Five"     | 12         | "you went over to her"
+  polka    | "Six"      | 5          | "You got your polka in"
+  bow      | "Six"      | 6          | "bow"
+}
+
+table head_doing(line: Str) -> Str? {
+  "stop the head" => "keeping still"
+  "left"          => "steering left"
+  "right"         => "steering right"
+  "nod"           => "nodding"
+  "shake"         => "shaking"
+  "neigh"         => "neighing"
+  "bite"          => "biting"
+  "nuzzle"        => "nuzzling"
+  "bow"           => "bowing"
+  else            => none
+}
+
+table rear_doing(line: Str) -> Str? {
+  "stop the rear" => "standing still"
+  "trot"          => "trotting"
+  "dance"         => "dancing"
+  "kick"          => "kicking"
+  "sit"           => "sitting"
+  "swish"         => "swishing"
+  else            => none
+}
+
+// The phrases that one paragraph of their talk has to have.
+pub type Remark = List<Text>
+
+pub type Diary {
+  is_in_head: Bool = false,
+  head: Text = "keeping still",
+  rear: Text = "standing still",
+  at: Int = 0,
+  jobs_over: Int = 0,
+  times_asked: Int = 1,
+  target: Text = "",  // Where the key or Posy is.
+  quiet_beats: Int = 0,
+  wriggles: Int = 0,
+  managed: Int = 0,
+  mishaps: Set<Text> = Set(),
+  remarks: List<Remark> = [],
+  about_posy: List<Remark> = [],
+}
+
+pub fn Diary.of(lines: [Text]) -> Diary {
+  var diary = Diary {}
+  for line in lines { diary.note(line) }
+  diary
+}
+
+fn Diary.place(self) -> Str { places[@at] }
+
+fn Diary.note(edit self, line: Str) {
+  if line is "help" | "rhubarb" { return }
+
+  if line == "wriggle" {
+    @is_in_head = not @is_in_head
+    @wriggles += 1
+  }
+
+  if @is_in_head and head_doing(line) is some(doing) { @head = doing }
+  if not @is_in_head and rear_doing(line) is some(doing) { @rear = doing }
+  var step = 0
+  if @rear == "trotting" and @head == "steering left" { step = -1 }
+  if @rear == "trotting" and @head == "steering right" { step = 1 }
+  runs_off = not (0 <= @at + step < places.size)
+  if not runs_off { @at += step }
+
+  job = Job.all[@jobs_over]
+  for (mishap, happens, remark) in @possible_mishaps(job, runs_off) {
+    if happens and not @mishaps.has(mishap) {
+      @mishaps.add(mishap)
+      @remarks.push([remark])
+    }
+  }
+
+  if @times_asked == 0 {
+    if job == :key {
+      @target = if @at < 2 { "haystack" } else { "pump" }
+    }
+
+    if job == :posy {
+      @target = if @at < 2 { "tower" } else { "gate" }
+    }
+
+    @times_asked = 1
+  } else if @is_doing(job) {
+    @quiet_beats += 1
+    if job != :posy or @quiet_beats == 3 { @finish(job, is_managed: true) }
+  } else if @times_asked == job.beats {
+    @finish(job, is_managed: false)
+  } else {
+    @times_asked += 1
+  }
+}
+
+fn Diary.possible_mishaps(self, job: Job, runs_off: Bool) -> List<(Text, Bool, Text)> {
+  kicked = if @rear == "kicking" { @place() } else { "" }
+  asked: Job? = if @times_asked > 0 { job } else { none }
+  scene = "Scene {job.scene}"
+  [
+    ("gate", kicked == "gate" or (runs_off and @at == 0), "You had the gate down in {scene}."),
+    ("pump", kicked == "pump", "When you kicked the pump, in {scene},"),
+    ("hay", kicked == "haystack" or @sits_on("haystack"), "haystack you flattened in {scene} "),
+    (
+      "tower",
+      (kicked == "tower" and job != :door) or (runs_off and @at > 0),
+      "hit it, in {scene}.",
+    ),
+    ("Dame", kicked == "trapdoor", "You kicked the postman in {scene}."),
+    ("wig", @head == "biting" and @place() == "trapdoor", "the Dame's wig off in {scene}."),
+    ("curtsy", @head == "bowing" and @rear == "dancing", "In {scene} you were bowing at one end"),
+    ("squash", @head == "bowing" and @rear == "trotting", "into your own bow in {scene}."),
+    (
+      "stretch",
+      @head.starts_with("steering") and @rear == "sitting",
+      "In {scene} your front set off",
+    ),
+    ("lie", asked == :witness and @head == "shaking", "You told them you never saw"),
+    ("glue", asked == :offer and @head == "nodding", "You nodded at the glue factory"),
+    ("noise", asked == :key and @head == "neighing", "You neighed the Baron awake"),
+  ]
+}
+
+fn Diary.sits_on(self, place: Str) -> Bool { @rear == "sitting" and @place() == place }
+
+fn Diary.is_doing(self, job: Job) -> Bool {
+  match job {
+    :entrance => @place() == "trapdoor"
+    :witness => @head == "nodding"
+    :offer => @head == "shaking"
+    :hornpipe => @head == "neighing" and @rear == "dancing"
+    :key => @head == "biting" and @place() == @target
+    :door => @rear == "kicking" and @place() == "tower"
+    :tunnel => @sits_on("trapdoor")
+    :posy => @place() == @target
+      and @head is "keeping still" | "nuzzling" | "bowing"
+      and @rear is "standing still" | "sitting"
+    :polka => @rear == "dancing"
+    :bow => @head == "bowing"
+  }
+}
+
+fn Diary.finish(edit self, job: Job, is_managed: Bool) {
+  remark = if is_managed { @credit(job) } else { @blame(job) }
+  if job == :posy {
+    missed: Text = if @is_in_head { "you won't have heard" } else { "you won't have seen" }
+    @about_posy.push(remark + [missed])
+  } else {
+    @remarks.push(remark)
+  }
+
+  @managed += Int(is_managed)
+  @jobs_over += 1
+  @times_asked = 0
+  @quiet_beats = 0
+}
+
+fn Diary.credit(self, job: Job) -> Remark {
+  detail: Text = match (job, @head[..], @rear[..]) {
+    (:posy, "nuzzling", _) => "you gave her your nose"
+    (:posy, "bowing", _) => "you put your head down"
+    (:posy, _, "sitting") => "you sat down"
+    (:posy, _, _) => "you just stood there"
+    (:bow, _, "standing still") => "a proper bow, with all four feet on the floor"
+    (:bow, _, _) => "you took your bow with the back end still {@rear}."
+    else => ""
+  }
+
+  ["{job.credit}", detail]
+}
+
+fn Diary.blame(self, job: Job) -> Remark {
+  is_still = @head == "keeping still" and @rear == "standing still"
+  pose: Text = if is_still {
+    "standing like a sideboard"
+  } else {
+    "{@head} in front and {@rear} behind"
+  }
+
+  match job {
+    :entrance => ["You never got to the trapdoor", "find you by the {@place()}."]
+    :witness => ["She wanted a nod, and she got a head {@head}."]
+    :offer => ["if she hadn't shaken your head for you"]
+    :hornpipe => ["We didn't get the hornpipe. We got a horse {pose}."]
+    :key => ["You left that key on its nail. You were by the {@place()} "]
+    :door => ["You didn't kick the door in"]
+    :tunnel => ["sit on the vicar for you, while you were {@rear} by the {@place()}."]
+    :posy if @quiet_beats > 0 => ["You got to that little girl", "me speaking up"]
+    :posy => ["could have done with a quiet horse", "by the {@place()}, {pose}.", "me speaking up"]
+    :polka => ["You didn't dance the polka"]
+    :bow => ["you never took your bow. The curtain came across with you {pose}."]
+  }
+}
+
+// One remark for each paragraph after the heading, if the night ended here.
+pub fn Diary.talk(self) -> List<Remark> {
+  things_done = @remarks + @about_posy
+  if Job.all.get(@jobs_over) is some(job) {
+    prompt = if job == :posy and @times_asked > 0 { "Posy gets her line from Len. " } else { "" }
+    greeting: Remark = ["before the end of Scene {job.scene},", "itself. {prompt}Maud and Len"]
+    return [greeting] + things_done + [["There's a matinee on Saturday"]]
+  }
+
+  changes: Text = match @wriggles {
+    0 => "You never left the back end"
+    1 => "You changed ends 1 time."
+    else => "You changed ends {@wriggles} times."
+  }
+
+  verdict: Text = match (@managed, @mishaps.size) {
+    (10, 0) => "Every cue, and nothing broken"
+    (10, _) => "Every cue, you got, and some that weren't there"
+    (0, _) => "Not one cue"
+    else => "I made it {@managed} out of 10,"
+  }
+
+  parting: List<Remark> = [["All those little girls"], [verdict], ["the car park"], ["THE END"]]
+  [[changes]] + things_done + parting
+}
