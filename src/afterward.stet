@@ -5,8 +5,18 @@ import ./play/row_three
 
 type Topic = accident(Accident) | outcome(Outcome)
 
+spec fn is_on_record(topic: Topic, show: Performance) -> Bool {
+  match topic {
+    :accident(accident) => show.accidents.has(accident)
+    :outcome(outcome) => show.outcomes.has(outcome)
+  }
+}
+
 // They go through the play in order, but keep Posy for last.
 fn topics(show: Performance) -> List<Topic> {
+  claim result.size == show.accidents.size + show.outcomes.size
+  claim every topic: Topic { result.has(topic) == is_on_record(topic, show) }
+
   all: List<Topic> = show.accidents.map(accident => Topic.accident(accident))
     + show.outcomes.map(outcome => Topic.outcome(outcome))
   all.sorted_by(topic => match topic {
@@ -24,6 +34,16 @@ fn remark(topic: Topic) -> Text {
 
 // The actor is out of the costume now, so this is both seen and heard.
 pub fn talk(show: Performance) -> List<Text> {
+  // They bring up all that's on the record, and between their hello and goodbye, nothing else.
+  claim every topic: Topic {
+    if is_on_record(topic, show) { result.has(remark(topic)) }
+  }
+
+  claim result.size == 2 + show.accidents.size + show.outcomes.size + parting(show).size
+  claim every at in 2..result.size - parting(show).size {
+    any topic: Topic { is_on_record(topic, show) and result[at] == remark(topic) }
+  }
+
   ["--- Afterward ---", greeting(show)] + topics(show).map(topic => remark(topic)) + parting(show)
 }
 

@@ -22,6 +22,7 @@ pub type Performance {
   claim if @cue is some(cue) and @calls > 0 {
     any mark: Mark { @spot == cue.spot(mark) }
   }
+  claim every mishap: Mishap { @accidents.count(accident => accident.mishap == mishap) <= 1 }
   claim 0
     <= @wriggles
     <= if @cue is some(cue) { longest_cue * Int(cue) + @calls + @held } else { longest_night }
@@ -113,6 +114,11 @@ pub fn Performance.play(edit self, command: Command) -> Turn {
     is_managed = result.cue.is_met(@horse, result.spot)
     @outcomes
       == old @outcomes + [Outcome { cue: result.cue, is_managed, held: old @held, horse: @horse }]
+  }
+
+  // The cast plays a cue as managed exactly when it goes on the record as managed.
+  claim if result.progress is :managed | :covered {
+    @outcomes.last()?.is_managed == (result.progress == :managed)
   }
 
   cue = @cue else panic("the curtain is down")
