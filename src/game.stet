@@ -3,6 +3,7 @@ import ./afterward
 import ./costume
 import ./horse { Command, End }
 import ./performance { Performance, Turn, longest_night }
+import ./script { Beat }
 import ./senses { Notice, noticed }
 import ./stage
 import ./typing
@@ -55,12 +56,15 @@ pub fn Game.start(edit self) -> List<Text> {
   ["{prologue}", "{help}"] + @play(:wait)
 }
 
-// The rear hears the turn's beat of the script. The head sees it.
+// The rear hears the turn's beat of the script and each new mishap, and the head sees them.
 spec fn tells_of(paragraphs: [Text], turn: Turn, end: End) -> Bool {
-  match end {
-    :rear => paragraphs.has(stage.scripted(turn).heard)
-    :head => paragraphs.has(stage.scripted(turn).seen)
+  paragraphs.has(side_of(stage.scripted(turn), end)) and every mishap in turn.mishaps {
+    paragraphs.has(side_of(stage.first_telling(mishap, turn), end))
   }
+}
+
+spec fn side_of(beat: Beat, end: End) -> Text {
+  if end == :rear { beat.heard } else { beat.seen }
 }
 
 // The couple have their say once the curtain is down, and not before.
@@ -79,7 +83,7 @@ pub fn Game.answer(edit self, line: Str) -> List<Text> {
   claim @show == if request is :act(command) { (old @show).after(command) } else { old @show }
   claim @is_over() == (request == :quit or @show.cue is none)
 
-  // No cue is kept from the player.
+  // No cue or mishap is kept from the player.
   claim every Performance.play(_, _) returned turn { tells_of(result, turn, @show.horse.occupied) }
 
   // All that's told of the play is what `noticed` gave for the end that the actor is now in.

@@ -10,6 +10,10 @@ import ./senses { Notice, felt, heard, seen }
 // `show` is how the turn left things.
 pub fn happenings(before: Horse, turn: Turn, show: Performance) -> List<Notice> {
   claim result.has(seen(scripted(turn).seen)) and result.has(heard(scripted(turn).heard))
+  claim every mishap in turn.mishaps {
+    beat = first_telling(mishap, turn)
+    result.has(seen(beat.seen)) and result.has(heard(beat.heard))
+  }
 
   trouble = woven_mishaps(before, turn, show.horse)
   if turn.progress == :called(0) {
@@ -39,20 +43,26 @@ fn lead_in(turn: Turn, show: Performance) -> List<Notice> {
 }
 
 fn woven_mishaps(before: Horse, turn: Turn, horse: Horse) -> List<Notice> {
-  var notices = turn.mishaps.flat_map(mishap => woven(mishap, ad_libs.excuse(mishap), turn))
+  var notices = turn.mishaps.flat_map(mishap => both_ways(first_telling(mishap, turn)))
 
   // Scenery only breaks once, but a tangle gets its laugh each time that the horse gets into it.
   if tangle(horse.head, horse.rear) is some(mishap) and not turn.mishaps.has(mishap) {
-    if tangle(before.head, before.rear) != mishap { notices += woven(mishap, ad_libs.encore, turn) }
+    if tangle(before.head, before.rear) != mishap {
+      notices += both_ways(woven(mishap, ad_libs.encore, turn))
+    }
   }
 
   notices
 }
 
-fn woven(mishap: Mishap, excuse: Str, turn: Turn) -> List<Notice> {
+pub fn first_telling(mishap: Mishap, turn: Turn) -> Beat {
+  woven(mishap, ad_libs.excuse(mishap), turn)
+}
+
+fn woven(mishap: Mishap, excuse: Str, turn: Turn) -> Beat {
   accident = ad_libs.accident(mishap)
   line = if turn.cue == :speech { ad_libs.gentle_excuse } else { excuse }
-  [seen(accident.seen), heard("{accident.heard}\n{line}")]
+  Beat { seen: accident.seen, heard: "{accident.heard}\n{line}" }
 }
 
 pub fn scripted(turn: Turn) -> Beat {
