@@ -45,7 +45,9 @@ fn play_night() uses Console, Stdin, files.read {
 
   // There's one game, and each of its answers is printed.
   claim Game.new.calls.size <= 1, Game.start.calls.size <= 1
+  claim after Game.start(_) returned paragraphs { print(paragraphs) called }
   claim after Game.answer(_, _) returned paragraphs { print(paragraphs) called }
+  claim after Game.leave(_) returned paragraphs { print(paragraphs) called }
 
   var game = Game.new(), input = io.stdin()
   print(game.start())
