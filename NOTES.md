@@ -12,6 +12,10 @@
     wait for this tower to get its kick…" waits, and "The back half trots" wriggles.
 - `take a bow?` bows, since its punctuation isn't to matter, but `a bow?` has no "take" and is still
   refused. That bends rule 8, for "a bow" and "your bow" alone. Should "?" be skipped on every word?
+- Should the couple allow for what the horse did before a cue's last beat? They go by that beat, so
+  two remarks can bend rule 6. A bow or a polka that's begun in the free beat and stopped at once
+  doesn't meet the cue, and they say "you never took your bow" or "You didn't dance the polka". And
+  Maud says "you just stood there" of a horse that ended still beside Posy, even if it had fidgeted.
 - "The play moves on with each typed command." Does a typing mistake count? We say no. `help`, and a
   line that the game can't make out, cost nothing. Everything else costs a beat, even looking,
   wriggling to the other end, or giving an order that only the other end could take.
