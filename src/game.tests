@@ -145,3 +145,26 @@ test "a player who types the Dame's own words at the curtain call takes the bow"
   ending = game.type_in(flawless.replace("bow", "take a bow"))
   expect ending.contains("a proper bow") and ending.contains("Every cue, and nothing broken")
 }
+
+const to_moonrise = "{scene_one},{scene_two},{scene_three},{scene_four}"
+
+// What the couple say if the actor types `lines` and then only waits.
+fn talk_after(lines: Str) -> Text {
+  var game = started()
+  var answer = game.type_in(lines)
+  while not game.is_over() { answer = game.type_in("wait") }
+  answer.replace("\n  ", " ")
+}
+
+test "the couple don't deny a bow or a polka that came in too early" {
+  to_finale = "{to_moonrise},{scene_five}"
+  expect not talk_after("{to_finale}, dance, stop").contains("didn't dance the polka")
+  expect not talk_after("{to_finale}, wriggle, wait, wait, wait, wait, wait, bow, stop")
+    .contains("never took your bow")
+}
+
+test "Maud doesn't say that a horse did nothing, if it kicked and danced beside Posy" {
+  talk = talk_after("{to_moonrise}, trot, w, left, wait, stop, w, stop, kick, dance, stop")
+  expect talk.contains("you went over to her")
+  expect not talk.contains("didn't do anything at all")
+}
