@@ -64,7 +64,10 @@ test "they pass on the half of the moonrise that the actor missed" {
 fn expect_true_account(lines: [Text], ending: [Text]) {
   heading = ending.find("--- Afterward ---") else panic("they said nothing")
   paragraphs = ending[heading + 1..].map(paragraph => paragraph.replace("\n  ", " "))
-  remarks = Diary.of(lines).talk()
+  diary = Diary.of(lines)
+  expect diary.untruths.keys().filter(phrase => paragraphs.any(said => said.contains(phrase))) == []
+
+  remarks = diary.talk()
   expect paragraphs.size == remarks.size
   for at, remark in remarks {
     for phrase in remark { expect paragraphs[at].contains(phrase) }
@@ -116,4 +119,26 @@ test "after a whole night, they credit and blame just what was typed" (attempts:
   }
 
   expect_true_account(typed, ending)
+}
+
+// Some remarks sum up a whole cue, so one odd beat anywhere in it could make them false.
+test "one stray command at any beat of a good night leaves their account true" {
+  cue = each(Cue.all)
+  recovers = each(true, false)
+  good = Attempt { good_moves: 0, slips: [], recovers: true }
+  var at_cue = Game.new(), lead_up = List<Text>()
+  _ = at_cue.start()
+  for _ in 0..Int(cue) { lead_up += attempt_cue(edit at_cue, good).0 }
+
+  // Whichever end the stray command is for, the actor takes it back at once.
+  for good_moves in 0..=10 {
+    for command in tour.commands {
+      undo = if command is :tell_head(_) { Command.tell_head(:still) } else { :tell_rear(:still) }
+      var game = copy at_cue
+      slips: Slips = [:command(command), :command(undo)]
+      (lines, answer) = attempt_cue(edit game, Attempt { good_moves, slips, recovers })
+      ending = if game.is_over() { answer } else { game.answer("quit") }
+      expect_true_account(lead_up + lines, ending)
+    }
+  }
 }

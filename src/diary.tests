@@ -56,6 +56,8 @@ pub type Diary {
   mishaps: Set<Text> = Set(),
   remarks: List<Remark> = [],
   about_posy: List<Remark> = [],
+  has_reached_posy: Bool = false,
+  pub readonly untruths: Set<Text> = Set(),  // Phrases that some beat of the night has made false.
 }
 
 pub fn Diary.of(lines: [Text]) -> Diary {
@@ -83,6 +85,7 @@ fn Diary.note(edit self, line: Str) {
   if not runs_off { @at += step }
 
   job = Job.all[@jobs_over]
+  mishaps_before = @mishaps.size
   for (mishap, happens, remark) in @possible_mishaps(job, runs_off) {
     if happens and not @mishaps.has(mishap) {
       @mishaps.add(mishap)
@@ -90,6 +93,7 @@ fn Diary.note(edit self, line: Str) {
     }
   }
 
+  @note_untruths(job, had_mishap: @mishaps.size > mishaps_before)
   if @times_asked == 0 {
     if job == :key {
       @target = if @at < 2 { "haystack" } else { "pump" }
@@ -108,6 +112,31 @@ fn Diary.note(edit self, line: Str) {
   } else {
     @times_asked += 1
   }
+}
+
+// Any beat of a job can make a phrase false, even one that's too early to count.
+fn Diary.note_untruths(edit self, job: Job, had_mishap: Bool) {
+  if denial(job) is some(phrase) and @is_doing(job) { @untruths.add(phrase) }
+  if job != :posy or @times_asked == 0 { return }
+
+  // Steering and trotting are how the horse gets to her, so they don't count until she has hold.
+  if @place() == @target { @has_reached_posy = true }
+  is_still = @head == "keeping still" and @rear == "standing still"
+  is_arriving = @quiet_beats == 0
+    and @head is "keeping still" | "steering left" | "steering right"
+    and @rear is "standing still" | "trotting"
+  if @has_reached_posy and (had_mishap or not (is_still or is_arriving)) {
+    @untruths.add("didn't do anything at all")
+  }
+}
+
+// The words that say that the horse never even tried. The rest say only that it didn't work.
+table denial(job: Job) -> Str? {
+  :witness  => "She wanted a nod, and she got"
+  :hornpipe => "We didn't get the hornpipe"
+  :polka    => "You didn't dance the polka"
+  :bow      => "you never took your bow"
+  else      => none
 }
 
 fn Diary.possible_mishaps(self, job: Job, runs_off: Bool) -> List<(Text, Bool, Text)> {
