@@ -12,10 +12,6 @@
     wait for this tower to get its kick…" waits, and "The back half trots" wriggles.
 - `take a bow?` bows, since its punctuation isn't to matter, but `a bow?` has no "take" and is still
   refused. That bends rule 8, for "a bow" and "your bow" alone. Should "?" be skipped on every word?
-- Should the couple allow for what the horse did before a cue's last beat? They go by that beat, so
-  two remarks can bend rule 6. A bow or a polka that's begun in the free beat and stopped at once
-  doesn't meet the cue, and they say "you never took your bow" or "You didn't dance the polka". And
-  Maud says "you just stood there" of a horse that ended still beside Posy, even if it had fidgeted.
 - "The play moves on with each typed command." Does a typing mistake count? We say no. `help`, and a
   line that the game can't make out, cost nothing. Everything else costs a beat, even looking,
   wriggling to the other end, or giving an order that only the other end could take.
@@ -40,12 +36,14 @@
 ## Other rules that a player would notice
 
 - After each cue ends there's one free beat, in which the next is given. It can't be met, or answered
-  wrongly, until the beat after that.
+  wrongly, until the beat after that. A nod, hornpipe, polka or bow that's done only in the free beat
+  misses its cue, and the couple say that it came too early.
 - A cue waits between 5 and 12 beats. Then the cast covers for the horse, and the plot goes on as if
   it had been met. If Posy's wait runs out, Len gives her the line from row three.
 - An end that was left doing the right thing meets a cue, whichever end the actor is in.
 - Quiet means a head that's still, nuzzling or bowed, and a rear that's still or sitting. Steering
-  isn't quiet. Posy's three quiet beats needn't be in a row, and don't use up her wait.
+  isn't quiet. Posy's three quiet beats needn't be in a row, and don't use up her wait. Maud says
+  that you "didn't do anything at all" only if you pulled up beside her at once, and stayed still.
 - The key is hung, and Posy stands, away from wherever the horse is. Only the head is told where.
   Nothing is random.
 - Each mishap counts once, and never costs a cue. Wrecked scenery stays wrecked. A last bow taken

@@ -39,7 +39,7 @@ test "a mishap is placed in its scene" {
 }
 
 test "they tell a horse that reached Posy from one that didn't" {
-  outcome = Outcome { cue: :speech, is_managed: false, held: 1, horse: Horse {} }
+  outcome = Outcome { cue: :speech, is_managed: false, held: 1, horse: Horse {}, earlier: [] }
   expect remark(:outcome(outcome)).contains("she took hold of you")
   expect not remark(:outcome(Outcome { ..outcome, held: 0 })).contains("took hold")
 }
@@ -54,7 +54,14 @@ test "each thing that happened is brought up once, and Posy last" (commands: Lis
 }
 
 test "they pass on the half of the moonrise that the actor missed" {
-  outcome = Outcome { cue: :speech, is_managed: each(true, false), held: 2, horse: Horse {} }
+  outcome = Outcome {
+    cue: :speech,
+    is_managed: each(true, false),
+    held: 2,
+    horse: Horse {},
+    earlier: [],
+  }
+
   up_front = Outcome { ..outcome, horse: Horse { occupied: :head } }
   expect remark(:outcome(outcome)).contains("you won't have seen")
   expect remark(:outcome(up_front)).contains("I'll stand here quietly with you")

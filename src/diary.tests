@@ -139,6 +139,14 @@ table denial(job: Job) -> Str? {
   else      => none
 }
 
+table too_early(job: Job) -> Str {
+  :witness  => "You nodded before she'd finished asking"
+  :hornpipe => "We had one bar of the hornpipe"
+  :polka    => "You'd finished your polka before"
+  :bow      => "You bowed along with the company"
+  else      => panic("the couple never deny this job")
+}
+
 fn Diary.possible_mishaps(self, job: Job, runs_off: Bool) -> List<(Text, Bool, Text)> {
   kicked = if @rear == "kicking" { @place() } else { "" }
   asked: Job? = if @times_asked > 0 { job } else { none }
@@ -216,6 +224,8 @@ fn Diary.credit(self, job: Job) -> Remark {
 }
 
 fn Diary.blame(self, job: Job) -> Remark {
+  if denial(job) is some(phrase) and @untruths.has(phrase) { return ["{too_early(job)}"] }
+
   is_still = @head == "keeping still" and @rear == "standing still"
   pose: Text = if is_still {
     "standing like a sideboard"

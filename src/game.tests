@@ -167,4 +167,10 @@ test "Maud doesn't say that a horse did nothing, if it kicked and danced beside 
   talk = talk_after("{to_moonrise}, trot, w, left, wait, stop, w, stop, kick, dance, stop")
   expect talk.contains("you went over to her")
   expect not talk.contains("didn't do anything at all")
+  expect talk.contains("in the end you just stood there")
+}
+
+test "she does say so of a horse that pulled up beside Posy and kept still" {
+  talk = talk_after("{to_moonrise}, trot, w, left, wait, stop, w, stop")
+  expect talk.contains("And you just stood there, and didn't do anything at all.")
 }

@@ -13,6 +13,7 @@ pub type Performance {
   pub readonly calls: Int = 0,                  // How many times the cast has given this cue.
   pub readonly held: Int = 0,                   // How many beats of its hold the horse has done.
   pub readonly spot: Mark? = none,              // Where the cue wants the horse, if it matters.
+  pub readonly earlier: List<Horse> = [],       // The horse on each beat of this cue so far.
   pub readonly accidents: List<Accident> = [],  // Each mishap is here at most once.
   pub readonly outcomes: List<Outcome> = [],
   pub readonly wriggles: Int = 0,
@@ -29,8 +30,8 @@ pub type Performance {
 
 pub data Accident { mishap: Mishap, cue: Cue }
 
-// How a cue ended, and how the horse stood at that moment.
-pub data Outcome { cue: Cue, is_managed: Bool, held: Int, horse: Horse }
+// How a cue ended, how the horse stood at that moment, and how it stood on each beat before.
+pub data Outcome { cue: Cue, is_managed: Bool, held: Int, horse: Horse, earlier: List<Horse> }
 
 // `called` counts from 0, which is the cue as it's written. The rest are the cast's ad libs.
 pub type Progress = called(Int) | holding(Int) | managed | covered
@@ -109,11 +110,17 @@ pub fn Performance.play(edit self, command: Command) -> Turn {
   }
 
   claim if @cue == old @cue {
-    @outcomes == old @outcomes
+    @outcomes == old @outcomes and @earlier == old @earlier + [@horse]
   } else {
-    is_managed = result.cue.is_met(@horse, result.spot)
-    @outcomes
-      == old @outcomes + [Outcome { cue: result.cue, is_managed, held: old @held, horse: @horse }]
+    outcome = Outcome {
+      cue: result.cue,
+      is_managed: result.cue.is_met(@horse, result.spot),
+      held: old @held,
+      horse: @horse,
+      earlier: old @earlier,
+    }
+
+    @outcomes == old @outcomes + [outcome] and @earlier.is_empty()
   }
 
   // The cast plays a cue as managed exactly when it goes on the record as managed.
@@ -140,10 +147,18 @@ pub fn Performance.play(edit self, command: Command) -> Turn {
   }
 
   match progress {
-    :called(_) => @calls += 1
-    :holding(_) => @held += 1
+    :called(_) => {
+      @calls += 1
+      @earlier.push(@horse)
+    }
+    :holding(_) => {
+      @held += 1
+      @earlier.push(@horse)
+    }
     :managed | :covered => {
-      @outcomes.push(Outcome { cue, is_managed: progress == :managed, held: @held, horse: @horse })
+      is_managed = progress == :managed
+      @outcomes.push(Outcome { cue, is_managed, held: @held, horse: @horse, earlier: @earlier })
+      @earlier = []
       @cue = cue.next()
       @calls = 0
       @held = 0

@@ -1,11 +1,26 @@
 // What Maud and Len say about each thing that the horse did. Maud was the head, so she has never
 // heard the play, and Len was the rear, so he has never seen it.
+import /src/cues { Cue }
 import /src/horse { End, Horse }
 import /src/mishaps { Mishap }
 import /src/performance { Outcome }
 
 pub fn on_outcome(outcome: Outcome) -> Text {
-  if outcome.is_managed { on_managed(outcome) } else { on_covered(outcome) }
+  if outcome.is_managed { return on_managed(outcome) }
+
+  was_early = outcome.earlier.any(horse => outcome.cue.is_met(horse, spot: none))
+  if was_early and on_early(outcome.cue) is some(remark) { return remark }
+  on_covered(outcome)
+}
+
+// For a horse that did as it was asked in the free beat, and stopped before it could count. The
+// other cues need no such remark, since what's said of missing them is true even then.
+table on_early(cue: Cue) -> Str? {
+  :witness  => "MAUD: You nodded before she'd finished asking, and by the time she had, you'd stopped."
+  :hornpipe => "LEN: We had one bar of the hornpipe, and it was over before the piano had started."
+  :polka    => "LEN: You'd finished your polka before the rest of them had found their partners."
+  :bow      => "MAUD: You bowed along with the company, and you were up again when it came to your turn."
+  else      => none
 }
 
 fn on_managed(outcome: Outcome) -> Text {
@@ -33,7 +48,7 @@ fn on_managed(outcome: Outcome) -> Text {
     :tunnel => "LEN: You sat on the vicar nicely. Five vicars I've sat on, and it never palls."
     :speech => """
       Neither of them says anything for a bit.
-      MAUD: When that little girl stuck, you went over to her. {way_of_waiting(outcome.horse)}
+      MAUD: When that little girl stuck, you went over to her. {way_of_waiting(outcome)}
       LEN: That's not in the script.
       MAUD: It's the best thing that horse has ever done, and we weren't in it.
       {other_half(outcome.horse.occupied)}
@@ -64,15 +79,28 @@ fn other_half(occupied: End) -> Str {
   }
 }
 
-fn way_of_waiting(horse: Horse) -> Str {
+// A horse can't stop in fewer beats: one to arrive, one to stop an end, and one to wriggle.
+const beats_to_pull_up = 3
+
+fn way_of_waiting(outcome: Outcome) -> Str {
+  horse = outcome.horse
   if horse.head == :nuzzle { return "And you gave her your nose, and waited." }
   if horse.head == :bow {
     return "And you put your head down where she could reach it."
   }
 
   if horse.rear == :sit { return "And you sat down, as if you'd got all night." }
+
+  restless_beats =
+    outcome.earlier.count(before => before.mark == horse.mark and not is_still(before))
+  if restless_beats > beats_to_pull_up {
+    return "And in the end you just stood there, which was all she wanted."
+  }
+
   "And you just stood there, and didn't do anything at all."
 }
+
+fn is_still(horse: Horse) -> Bool { horse.head == :still and horse.rear == :still }
 
 // The horse in an Outcome is as it was on the beat when the cast gave up.
 fn on_covered(outcome: Outcome) -> Text {
@@ -135,7 +163,7 @@ fn never_settled(horse: Horse) -> Text {
 }
 
 fn pose(horse: Horse) -> Text {
-  if horse.head == :still and horse.rear == :still { return "standing like a sideboard" }
+  if is_still(horse) { return "standing like a sideboard" }
   "{horse.head.doing} in front and {horse.rear.doing} behind"
 }
 
