@@ -195,3 +195,7 @@ test "the cast's own words get the action that they ask for, or are refused" {
   expect misreadings.filter(found => not known_misreadings.has(found)) == []
   expect misreadings == known_misreadings
 }
+
+test "a curly apostrophe doesn't turn \"don't\" into \"do\"" {
+  expect understand(each("don’t kick", "don’t quit", "stop… kicking"), :rear) == :unclear(:unknown)
+}
