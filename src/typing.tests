@@ -105,8 +105,10 @@ test "\"take\" bites when the line names no other action" {
 expect understand("don't take the key", :head) == :unclear(:unknown)
 expect understand("go and take the key", :head) == :unclear(:several)
 
+const marks = "!\"#$%&'()*+,-./:;<=>?@[\\]^_`\{|}~…“”‘’—¿"
+
 test "a bow can be taken with any capitals and punctuation" {
-  mark = each("!\"#$%&'()*+,-./:;<=>?@[\\]^_`\{|}~…“”‘’—¿".char_list())
+  mark = each(marks.char_list())
   whose = each("a", "your", "A", "Your")
   line = each(
     "take {whose} bow{mark}",
@@ -198,4 +200,25 @@ test "the cast's own words get the action that they ask for, or are refused" {
 
 test "a curly apostrophe doesn't turn \"don't\" into \"do\"" {
   expect understand(each("don’t kick", "don’t quit", "stop… kicking"), :rear) == :unclear(:unknown)
+}
+
+test "a mark on any word leaves the line's meaning as it was, or gets it refused" {
+  mark = each(marks.char_list())
+  occupied = each(End.all)
+  vocabulary = "{company.replace("?", "")} take don never then exit"
+  for first in vocabulary.words() {
+    for second in vocabulary.words() {
+      plain = understand("{first} {second}", occupied)
+      for line in [
+        "{mark}{first} {second}",
+        "{first}{mark} {second}",
+        "{first}{mark}{second}",
+        "{first} {mark}{second}",
+        "{first} {second}{mark}",
+      ] {
+        request = understand(line, occupied)
+        if request is :act(_) | :quit { expect (line, request) == (line, plain) }
+      }
+    }
+  }
 }
