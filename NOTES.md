@@ -55,5 +55,5 @@
 - "Don't" and "never" get a line refused, as "not" does.
 - Beside "take", stopping, waiting, wriggling and naming an end all count as actions, so `take a step
   back` is `back`. `help`, `quit` and a bare "go" or "turn" don't, so `go take the key` bites.
-- A word that touches "?" or a mark outside ASCII is skipped, so `nod?` and `take a look…` are
-  refused. `take a bow` and `take your bow` work with any punctuation.
+- A line is refused if a known word in it touches "?" or a mark outside ASCII, as in `nod?`, `take a
+  look…` and `don’t kick`. `take a bow` and `take your bow` work with any punctuation.

@@ -47,7 +47,7 @@ const separators = ascii_set_where(c => c is not 'a'..='z' | '?')
 pub fn understand(line: Str, occupied: End) -> Request {
   if line.is_blank() { return :act(:wait) }
 
-  words = known_words(line.lower_ascii())
+  words = known_words(line.lower_ascii()) else return :unclear(:unknown)
   if words.has(:negation) { return :unclear(:unknown) }
   if words.has(:joiner) { return :unclear(:several) }
   if words == [:help] { return :help }
@@ -71,18 +71,24 @@ pub fn understand(line: Str, occupied: End) -> Request {
   :unclear(if words.has(:somewhere) { :which_way } else { :unknown })
 }
 
-// "Take" is a bite only when the line names no other action. Otherwise it's skipped.
-fn known_words(line: Str) -> List<Word> {
-  // `separators` leaves some marks on a word, as in "bow?" or "look…". Such a word isn't acted on,
-  // but it still names its action. The Dame's own phrase is the exception, and always works.
+// Returns none if `separators` leaves a mark on a known word, as in "kick?" or "don’t". Such a word
+// isn't acted on, and the rest of the line could mean the opposite without it.
+fn known_words(line: Str) -> List<Word>? {
+  // The Dame's own phrase is the exception, and always works.
   letters = letters_only(line)
   bare_words = letters.words().list()
   if bare_words is ["take", "a" | "your", "bow"] { return [:command(:tell_head(:bow))] }
 
+  // "Take" is a bite only when the line names no other action. Otherwise it's skipped.
   has_other_action = bare_words.any(word => word != "take" and names_action(word))
-  line.split_in(separators).filter_map(word => {
-    if word == "take" and has_other_action { none } else { meaning(word) }
-  })
+  typed = line.split_in(separators).filter(word => is_heeded(word, has_other_action))
+  meant = bare_words.filter(word => is_heeded(word, has_other_action))
+  if typed.filter(word => word != "?") != meant { return none }
+  typed.filter_map(word => meaning(word))
+}
+
+fn is_heeded(word: Str, skips_take: Bool) -> Bool {
+  meaning(word) is not none and not (skips_take and word == "take")
 }
 
 // Puts a space in place of everything that isn't a letter.
