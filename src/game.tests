@@ -174,3 +174,11 @@ test "she does say so of a horse that pulled up beside Posy and kept still" {
   talk = talk_after("{to_moonrise}, trot, w, left, wait, stop, w, stop")
   expect talk.contains("And you just stood there, and didn't do anything at all.")
 }
+
+test "telling the horse to quit fidgeting doesn't end the night" {
+  var game = started()
+  _ = game.type_in("{to_moonrise}, trot, w, left, wait")
+  before = game.show
+  _ = game.type_in(each("quit fidgeting", "quit steering", "quit it", "exit stage", "quit nodding"))
+  expect not game.is_over() and game.show == before
+}
