@@ -222,3 +222,18 @@ test "a mark on any word leaves the line's meaning as it was, or gets it refused
     }
   }
 }
+
+// Leaving can't be undone, so it has to be all that the line says.
+test "the night is given up only by a line that says nothing else" (other: Text, occupied: End) {
+  word = each("quit", "exit")
+  expect understand(" {word.upper_ascii()}!", occupied) == :quit
+  if other.chars.any(c => unicode.is_letter(c)) {
+    expect understand("{word} {other}", occupied) != :quit
+    expect understand("{other} {word}", occupied) != :quit
+  }
+}
+
+test "\"quit\" never starts the action that follows it" {
+  line = "quit {each(action_words.words().list())}"
+  expect understand(line, each(End.all)) is :unclear(_)
+}
