@@ -51,9 +51,10 @@
 - The game never shows the other end's instruction. Three beats after a wriggle it may drop a hint,
   and the rear always hears the head neigh.
 - `quit`, or the end of the input, goes straight to the couple, who talk about what was played.
-  Nothing is saved.
+  Nothing is saved. `quit` or `exit` has to be the line's only word. Any other line with "quit" in
+  it is refused.
 - "Don't" and "never" get a line refused, as "not" does.
 - Beside "take", stopping, waiting, wriggling and naming an end all count as actions, so `take a step
-  back` is `back`. `help`, `quit` and a bare "go" or "turn" don't, so `go take the key` bites.
+  back` is `back`. `help`, `exit` and a bare "go" or "turn" don't, so `go take the key` bites.
 - A line is refused if a known word in it touches "?" or a mark outside ASCII, as in `nod?`, `take a
   look…` and `don’t kick`. `take a bow` and `take your bow` work with any punctuation.

@@ -9,6 +9,7 @@ pub table Doubt | reply: Str {
   several       | "One thing at a time. There is only one of you."
   which_way     | "The head steers LEFT or RIGHT, and the rear has to TROT."
   already_here  | "You are in that end already. WRIGGLE takes you to the other."
+  leaving       | "STOP stops an end. To give up for the night, type QUIT by itself."
 }
 
 // What one word can mean. `stop` and `toward` depend on which end the actor is in.
@@ -47,11 +48,17 @@ const separators = ascii_set_where(c => c is not 'a'..='z' | '?')
 pub fn understand(line: Str, occupied: End) -> Request {
   if line.is_blank() { return :act(:wait) }
 
-  words = known_words(line.lower_ascii()) else return :unclear(:unknown)
+  lower = line.lower_ascii()
+  letters = letters_only(lower)
+  bare_words = letters.words().list()
+  words = known_words(lower, bare_words) else return :unclear(:unknown)
   if words.has(:negation) { return :unclear(:unknown) }
   if words.has(:joiner) { return :unclear(:several) }
   if words == [:help] { return :help }
-  if words == [:quit] { return :quit }
+
+  // Leaving can't be undone, and "quit fidgeting" doesn't mean it.
+  if words == [:quit] and bare_words.size == 1 { return :quit }
+  if words == [:quit] or bare_words.has("quit") { return :unclear(:leaving) }
 
   commands = words.filter_map(word => if word is :command(command) { command } else { none })
   destination = words.filter_map(word => if word is :toward(end) { end } else { none }).first()
@@ -73,10 +80,8 @@ pub fn understand(line: Str, occupied: End) -> Request {
 
 // Returns none if `separators` leaves a mark on a known word, as in "kick?" or "don’t". Such a word
 // isn't acted on, and the rest of the line could mean the opposite without it.
-fn known_words(line: Str) -> List<Word>? {
+fn known_words(line: Str, bare_words: [Str]) -> List<Word>? {
   // The Dame's own phrase is the exception, and always works.
-  letters = letters_only(line)
-  bare_words = letters.words().list()
   if bare_words is ["take", "a" | "your", "bow"] { return [:command(:tell_head(:bow))] }
 
   // "Take" is a bite only when the line names no other action. Otherwise it's skipped.
