@@ -237,3 +237,8 @@ test "\"quit\" never starts the action that follows it" {
   line = "quit {each(action_words.words().list())}"
   expect understand(line, each(End.all)) is :unclear(_)
 }
+
+test "the Dame's plea for Posy doesn't shake the head" {
+  request = understand("No tricks. Stand by her, quietly.", each(End.all))
+  expect request != :act(:tell_head(:shake))
+}
