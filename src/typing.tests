@@ -151,34 +151,6 @@ fn quotations(cue: Cue) -> Set<Text> {
   quotes
 }
 
-// These have no "take", so they're to be read as they always were. See the first question in
-// NOTES.md.
-const known_misreadings: List<(Text, End, Command)> = [
-  ("The back half trots", :head, :wriggle),
-  ("No. This tower wants a kick from a professional.", :head, :tell_head(:shake)),
-  ("Still locked! Only a kick will open this tower!", :head, :tell_rear(:still)),
-  ("Still locked! Only a kick will open this tower!", :rear, :tell_rear(:still)),
-  ("While we wait for this tower to get its kick, a word about the roof fund.", :head, :wait),
-  ("While we wait for this tower to get its kick, a word about the roof fund", :head, :wait),
-  ("While we wait for this tower to get its kick", :head, :wait),
-  ("Oh no he won't sit on the trapdoor!", :head, :tell_head(:shake)),
-  ("Oh no he won't sit on the trapdoor", :head, :tell_head(:shake)),
-  (
-    "My cloak is caught! There is still just time to sit on this trapdoor!",
-    :head,
-    :tell_rear(:still),
-  ),
-  (
-    "My cloak is caught! There is still just time to sit on this trapdoor!",
-    :rear,
-    :tell_rear(:still),
-  ),
-  ("There is still just time to sit on this trapdoor", :head, :tell_rear(:still)),
-  ("There is still just time to sit on this trapdoor", :rear, :tell_rear(:still)),
-  ("No tricks. Stand by her, quietly.", :head, :tell_head(:shake)),
-  ("No tricks. Stand by her, quietly.", :rear, :tell_head(:shake)),
-]
-
 test "the cast's own words get the action that they ask for, or are refused" {
   var misreadings = List<(Text, End, Command)>()
   for cue in Cue.all {
@@ -194,8 +166,7 @@ test "the cast's own words get the action that they ask for, or are refused" {
     }
   }
 
-  expect misreadings.filter(found => not known_misreadings.has(found)) == []
-  expect misreadings == known_misreadings
+  expect misreadings == []
 }
 
 test "a curly apostrophe doesn't turn \"don't\" into \"do\"" {
