@@ -2,14 +2,8 @@
 
 ## Open questions about the spec
 
-- Should a whole speech with a stray word in it be refused? Rule 7 says that the cast's words never
-  get another action, but a line without "take" is also to keep its reading. We keep the reading, and
-  take rule 7 to be about the request itself, such as "stand by her, quietly". So these still go
-  wrong, and `known_misreadings` in src/typing.tests has them exactly:
-  - In either end, "No tricks. Stand by her, quietly." shakes the head. "Still locked! Only a kick…"
-    and "There is still just time to sit…" are `stop` for the rear.
-  - In the head only, "No. This tower wants a kick…" and "Oh no he won't sit…" shake it, "While we
-    wait for this tower to get its kick…" waits, and "The back half trots" wriggles.
+- The ticket on "take" said that a line without it "is read as it is today". We take that to have
+  been about that one change, since keeping it for good would break rule 7. Is that right?
 - `take a bow?` bows, since its punctuation isn't to matter, but `a bow?` has no "take" and is still
   refused. That bends rule 8, for "a bow" and "your bow" alone. Should "?" be skipped on every word?
 - "The play moves on with each typed command." Does a typing mistake count? We say no. `help`, and a
@@ -53,7 +47,8 @@
 - `quit`, or the end of the input, goes straight to the couple, who talk about what was played.
   Nothing is saved. `quit` or `exit` has to be the line's only word. Any other line with "quit" in
   it is refused.
-- "Don't" and "never" get a line refused, as "not" does.
+- "Don't" and "never" get a line refused, as "not" does. So does a first order of "no", "still" or
+  "wait" with a different one after it, as in `no kicking` or `wait, stop`.
 - Beside "take", stopping, waiting, wriggling and naming an end all count as actions, so `take a step
   back` is `back`. `help`, `exit` and a bare "go" or "turn" don't, so `go take the key` bites.
 - A line is refused if a known word in it touches "?" or a mark outside ASCII, as in `nod?`, `take a

@@ -24,7 +24,7 @@ table meaning(word: Str) -> Word? {
   "bite" or "biting" or "take" or "grab" or "eat" => :command(:tell_head(:bite))
   "nuzzle" or "nuzzling" or "comfort" or "kiss" => :command(:tell_head(:nuzzle))
   "bow" or "bowing"                            => :command(:tell_head(:bow))
-  "trot" or "trotting" or "walk" or "gallop" or "run" => :command(:tell_rear(:trot))
+  "trot" or "trots" or "trotting" or "walk" or "gallop" or "run" => :command(:tell_rear(:trot))
   "dance" or "dancing" or "hornpipe" or "polka" => :command(:tell_rear(:dance))
   "kick" or "kicking" or "buck"                => :command(:tell_rear(:kick))
   "sit" or "sitting"                           => :command(:tell_rear(:sit))
@@ -52,7 +52,7 @@ pub fn understand(line: Str, occupied: End) -> Request {
   letters = letters_only(lower)
   bare_words = letters.words().list()
   words = known_words(lower, bare_words) else return :unclear(:unknown)
-  if words.has(:negation) { return :unclear(:unknown) }
+  if words.has(:negation) or opens_with_aside(bare_words) { return :unclear(:unknown) }
   if words.has(:joiner) { return :unclear(:several) }
   if words == [:help] { return :help }
 
@@ -94,6 +94,14 @@ fn known_words(line: Str, bare_words: [Str]) -> List<Word>? {
 
 fn is_heeded(word: Str, skips_take: Bool) -> Bool {
   meaning(word) is not none and not (skips_take and word == "take")
+}
+
+// "No", "still" and "wait" are orders, but ahead of a different one they may be only English, as in
+// "no kicking" or "there is still time to sit".
+fn opens_with_aside(bare_words: [Str]) -> Bool {
+  orders = bare_words.filter(word => word != "take" and meaning(word) is some(:command(_) | :stop))
+  first = orders.first() else return false
+  first is "no" | "still" | "wait" and orders.any(word => meaning(word) != meaning(first))
 }
 
 // Puts a space in place of everything that isn't a letter.

@@ -56,10 +56,10 @@ test "any line gets an answer, whatever its case" (line: Text, occupied: End) {
 
 const action_words = """
   left l right r nod nodding yes shake shaking no refuse neigh neighing whinny sing singing bite
-  biting grab eat nuzzle nuzzling comfort kiss bow bowing trot trotting walk gallop run dance dancing
-  hornpipe polka kick kicking buck sit sitting swish swishing wag wriggle w wiggle switch swap wait z
-  look listen watch stop stand still stay halt whoa head front forward forwards rear back backward
-  backwards nod? kick? look…
+  biting grab eat nuzzle nuzzling comfort kiss bow bowing trot trots trotting walk gallop run dance
+  dancing hornpipe polka kick kicking buck sit sitting swish swishing wag wriggle w wiggle switch swap
+  wait z look listen watch stop stand still stay halt whoa head front forward forwards rear back
+  backward backwards nod? kick? look…
   """
 
 // One word of each kind, to stand on either side of an action.
@@ -212,4 +212,11 @@ test "\"quit\" never starts the action that follows it" {
 test "the Dame's plea for Posy doesn't shake the head" {
   request = understand("No tricks. Stand by her, quietly.", each(End.all))
   expect request != :act(:tell_head(:shake))
+}
+
+test "\"no\", \"still\" and \"wait\" are refused only ahead of a different order" {
+  occupied = each(End.all)
+  expect understand(each("no kicking", "no, stop!", "wait, stop!"), occupied) == :unclear(:unknown)
+  expect understand(each("no", "No! Shake your head!"), occupied) == :act(:tell_head(:shake))
+  expect understand(each("keep still", "stand still"), occupied) == :act(stop_order(occupied))
 }
