@@ -220,3 +220,8 @@ test "\"no\", \"still\" and \"wait\" are refused only ahead of a different order
   expect understand(each("no", "No! Shake your head!"), occupied) == :act(:tell_head(:shake))
   expect understand(each("keep still", "stand still"), occupied) == :act(stop_order(occupied))
 }
+
+test "an end that's named before \"stop\" is the one that's stopped" {
+  expect understand(each("rear stop", "keep the rear still"), :head) == :act(:tell_rear(:still))
+  expect understand("rear, stop kicking", :rear) == :act(:tell_rear(:still))
+}
