@@ -225,3 +225,27 @@ test "an end that's named before \"stop\" is the one that's stopped" {
   expect understand(each("rear stop", "keep the rear still"), :head) == :act(:tell_rear(:still))
   expect understand("rear, stop kicking", :rear) == :act(:tell_rear(:still))
 }
+
+test "telling one end to stop never starts anything, or stops the other" {
+  (end, names, acts) = each(
+    (End.head, "head front", HeadAct.all.map(act => "{act.name}")),
+    (End.rear, "rear back", RearAct.all.map(act => "{act.name}")),
+  )
+  occupied = each(End.all)
+  stopped: Command = if end == :head { :tell_head(:still) } else { :tell_rear(:still) }
+  for name in names.words() {
+    for stop in "stop stand stay halt whoa".words() {
+      for act in acts + [""] {
+        for line in ["{name} {stop} {act}", "{stop} {name} {act}", "{stop} {act} {name}"] {
+          expect (line, understand(line, occupied)) == (line, :act(stopped))
+        }
+      }
+
+      // With an order for the other end as well, it's two things at once.
+      other = if end == :head { "trot" } else { "nod" }
+      for line in ["{name} {stop}, {other}", "{stop} {name}, {other}"] {
+        expect (line, understand(line, occupied)) == (line, :unclear(:several))
+      }
+    }
+  }
+}
