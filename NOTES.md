@@ -49,6 +49,8 @@
   it is refused.
 - "Don't" and "never" get a line refused, as "not" does. So does a first order of "no", "still" or
   "wait" with a different one after it, as in `no kicking` or `wait, stop`.
+- `stop` is for the end that you're in, unless the line names the other or one of its actions, as
+  `rear, stop` and `stop dancing` do. `stop the head, trot` names both, and is refused.
 - Beside "take", stopping, waiting, wriggling and naming an end all count as actions, so `take a step
   back` is `back`. `help`, `exit` and a bare "go" or "turn" don't, so `go take the key` bites.
 - A line is refused if a known word in it touches "?" or a mark outside ASCII, as in `nod?`, `take a

@@ -65,10 +65,12 @@ pub fn understand(line: Str, occupied: End) -> Request {
 
   // "Trot left" names something for each end, and the actor does the part that's within reach.
   chosen = commands.first_where(command => end_for(command) == occupied) else commands.first()
-  if words.first() == :stop {
-    // "Stop dancing" is meant for the rear, even when it's typed in the head.
-    named = if chosen is some(command) { end_for(command) } else { destination }
-    return :act(stop_order(named else occupied))
+  if words.first_where(word => word is not :toward(_)) == :stop {
+    // "Stop dancing" and "rear, stop" are meant for the rear, even when they're typed in the head.
+    implied = if chosen is some(command) { end_for(command) } else { none }
+    named: End? = if words.has(:toward(occupied)) { occupied } else { destination }
+    if implied is not none and named is not none and implied != named { return :unclear(:several) }
+    return :act(stop_order(implied else named else occupied))
   }
 
   if chosen is some(command) and command != :wriggle { return :act(command) }
