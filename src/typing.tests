@@ -249,3 +249,7 @@ test "telling one end to stop never starts anything, or stops the other" {
     }
   }
 }
+
+test "\"a bow?\" is read as \"take a bow?\" is" {
+  expect understand(each("a bow?", "your bow…"), :head) == :act(:tell_head(:bow))
+}
