@@ -253,3 +253,14 @@ test "telling one end to stop never starts anything, or stops the other" {
 test "\"a bow?\" is read as \"take a bow?\" is" {
   expect understand(each("a bow?", "your bow…"), :head) == :act(:tell_head(:bow))
 }
+
+test "\"take\" changes nothing in front of an action with a mark on it" {
+  mark = each(marks.char_list())
+  occupied = each(End.all)
+  for action in action_words.words() {
+    for filler in ["", "a", "your", "the", "take a"] {
+      line = "{filler} {action}{mark}"
+      expect (line, understand("take {line}", occupied)) == (line, understand(line, occupied))
+    }
+  }
+}
