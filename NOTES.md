@@ -4,8 +4,6 @@
 
 - The ticket on "take" said that a line without it "is read as it is today". We take that to have
   been about that one change, since keeping it for good would break rule 7. Is that right?
-- `take a bow?` bows, since its punctuation isn't to matter, but `a bow?` has no "take" and is still
-  refused. That bends rule 8, for "a bow" and "your bow" alone. Should "?" be skipped on every word?
 - "The play moves on with each typed command." Does a typing mistake count? We say no. `help`, and a
   line that the game can't make out, cost nothing. Everything else costs a beat, even looking,
   wriggling to the other end, or giving an order that only the other end could take.
@@ -54,4 +52,5 @@
 - Beside "take", stopping, waiting, wriggling and naming an end all count as actions, so `take a step
   back` is `back`. `help`, `exit` and a bare "go" or "turn" don't, so `go take the key` bites.
 - A line is refused if a known word in it touches "?" or a mark outside ASCII, as in `nod?`, `take a
-  look…` and `don’t kick`. `take a bow` and `take your bow` work with any punctuation.
+  look…` and `don’t kick`. `a bow` and `your bow` work with any punctuation, and with or without
+  "take".

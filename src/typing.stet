@@ -83,8 +83,10 @@ pub fn understand(line: Str, occupied: End) -> Request {
 // Returns none if `separators` leaves a mark on a known word, as in "kick?" or "don’t". Such a word
 // isn't acted on, and the rest of the line could mean the opposite without it.
 fn known_words(line: Str, bare_words: [Str]) -> List<Word>? {
-  // The Dame's own phrase is the exception, and always works.
-  if bare_words is ["take", "a" | "your", "bow"] { return [:command(:tell_head(:bow))] }
+  // The Dame's own phrase is the exception, and always works, with or without its "take".
+  if bare_words.filter(word => word != "take") is ["a" | "your", "bow"] {
+    return [:command(:tell_head(:bow))]
+  }
 
   // "Take" is a bite only when the line names no other action. Otherwise it's skipped.
   has_other_action = bare_words.any(word => word != "take" and names_action(word))
