@@ -49,6 +49,18 @@ fn play_night() uses Console, Stdin, files.read {
   claim after Game.answer(_, _) returned paragraphs { print(paragraphs) called }
   claim after Game.leave(_) returned paragraphs { print(paragraphs) called }
 
+  // Each line is answered once, and its answer printed once, before the next is read.
+  claim before io.Reader.read_line(_, _) {
+    lines = io.Reader.read_line.calls.size
+    Game.answer.calls.size == lines and print.calls.size == 1 + lines
+  }
+
+  claim before Game.answer(_, _) { Game.answer.calls.size < io.Reader.read_line.calls.size }
+  claim before print(_) { print.calls.size <= io.Reader.read_line.calls.size }
+
+  // It doesn't stop until the game says that the night is over, unless the input can't be read.
+  claim if succeeds { last Game.is_over returned true }
+
   var game = Game.new(), input = io.stdin()
   print(game.start())
   while not game.is_over() {
