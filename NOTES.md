@@ -4,6 +4,12 @@
 
 - The ticket on "take" said that a line without it "is read as it is today". We take that to have
   been about that one change, since keeping it for good would break rule 7. Is that right?
+- Should a line be refused when its known words might not all be orders? We guess, and a wrong guess
+  costs a beat. In the rear, `stand right beside her` and `stand in front of her` are taken as meant
+  for the head, `stop trotting, sit` only stops, and `won't kick` kicks. Refusing more would also
+  refuse some lines that work today.
+- Should the couple mention a cue that you walked out of? They don't, even after two quiet beats
+  beside Posy, though they do bring up its mishaps.
 - "The play moves on with each typed command." Does a typing mistake count? We say no. `help`, and a
   line that the game can't make out, cost nothing. Everything else costs a beat, even looking,
   wriggling to the other end, or giving an order that only the other end could take.
