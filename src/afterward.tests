@@ -137,8 +137,11 @@ test "one stray command at any beat of a good night leaves their account true" {
   _ = at_cue.start()
   for _ in 0..Int(cue) { lead_up += attempt_cue(edit at_cue, good).0 }
 
+  var rehearsal = copy at_cue
+  beats = attempt_cue(edit rehearsal, good).0.size
+
   // Whichever end the stray command is for, the actor takes it back at once.
-  for good_moves in 0..=10 {
+  for good_moves in 0..beats {
     for command in tour.commands {
       undo = if command is :tell_head(_) { Command.tell_head(:still) } else { :tell_rear(:still) }
       var game = copy at_cue
