@@ -2,22 +2,11 @@
 
 ## Open questions about the spec
 
-- The ticket on "take" said that a line without it "is read as it is today". We take that to have
-  been about that one change, since keeping it for good would break rule 7. Is that right?
-- Should a line be refused when its known words might not all be orders? We guess, and a wrong guess
-  costs a beat. In the rear, `stand right beside her` and `stand in front of her` are taken as meant
-  for the head, `stop trotting, sit` only stops, and `won't kick` kicks. Refusing more would also
-  refuse some lines that work today.
-- Should the couple mention a cue that you walked out of? They don't, even after two quiet beats
-  beside Posy, though they do bring up its mishaps.
-- "The play moves on with each typed command." Does a typing mistake count? We say no. `help`, and a
-  line that the game can't make out, cost nothing. Everything else costs a beat, even looking,
-  wriggling to the other end, or giving an order that only the other end could take.
-- "Every scene can be managed." We take that to mean that each of its cues can be met in time,
-  whatever state the earlier scenes left the horse in. It doesn't promise that a horse which is
-  already heading for the scenery can be kept out of it.
+None.
 
 ## Rules that must always hold
+
+Each holds in all sixteen scripts.
 
 1. The end I leave keeps doing what I last told it, until I go back and tell it something else.
 2. I only learn what my end could notice. The head hears nothing. The rear hears every cue, and sees
@@ -30,12 +19,36 @@
 7. If I type the words in which the cast asks me for an action, the horse never does some other
    action instead. At worst the line is refused and costs no beat.
 8. Putting "take" in front of a line that names an action never changes what the horse does.
+9. Nothing that I'm shown gives away a cue's version before that cue is given. For its first three
+   beats, the head can find out only by going back to listen, or by what the horse's answer brings
+   about.
+10. Without knowing my script, I can get through the night with every cue met and no mishap.
 
 ## Other rules that a player would notice
 
+- A script's number is 1 plus the worth of each second version in it. Only the night's last paragraph
+  shows the number, however the night ends. The other six cues are the same in every script.
+  - Worth 1: the Dame asks whether Custard took the moon. A shake meets it. A nod is a mishap, the
+    confession, and there's no denial.
+  - Worth 2: the Baron asks whether he'd mind the glue factory. A nod meets it, and a shake is the
+    glue mishap.
+  - Worth 4: he conducts the hornpipe. A swish with a neigh meets it. Dancing doesn't, and is no
+    mishap.
+  - Worth 8: the door has a padlock. A bite at the tower meets it. A kick there is the tower mishap,
+    except in the free beat.
+- A second version waits as long as its first. The rear hears what's wanted on every beat, in words
+  that work when typed. From the fourth beat a sight may hint, but never at the other version's
+  answer. The closing rhyme and the couple go by the version that was played.
+- The command line is `--script N`, `--script any`, `--help` or nothing. `--help` may also stand
+  beside a good `--script`. All else gets exit code 2, even `-h`, `--script=3` or a second `--script`.
+- `help`, and a line that the game can't make out, cost nothing. Everything else costs a beat, even
+  looking, wriggling, or giving an order that only the other end could take.
+- A scene can be managed if each of its cues can be met in time. A horse that's already heading for
+  the scenery may still hit it.
 - After each cue ends there's one free beat, in which the next is given. It can't be met, or answered
-  wrongly, until the beat after that. A nod, hornpipe, polka or bow that's done only in the free beat
-  misses its cue, and the couple say that it came too early.
+  wrongly, until the beat after that. What's done only in the free beat misses its cue. If it was the
+  answer to the Dame's question, the hornpipe, the polka or the bow, the couple say that it came too
+  early.
 - A cue waits between 5 and 12 beats. Then the cast covers for the horse, and the plot goes on as if
   it had been met. If Posy's wait runs out, Len gives her the line from row three.
 - An end that was left doing the right thing meets a cue, whichever end the actor is in.
@@ -43,14 +56,19 @@
   isn't quiet. Posy's three quiet beats needn't be in a row, and don't use up her wait. Maud says
   that you "didn't do anything at all" only if you pulled up beside her at once, and stayed still.
 - The key is hung, and Posy stands, away from wherever the horse is. Only the head is told where.
-  Nothing is random.
+  Nothing is random but the draw for `--script any`.
 - Each mishap counts once, and never costs a cue. Wrecked scenery stays wrecked. A last bow taken
   while dancing is both a bow and a mishap.
 - The game never shows the other end's instruction. Three beats after a wriggle it may drop a hint,
   and the rear always hears the head neigh.
-- `quit`, or the end of the input, goes straight to the couple, who talk about what was played.
-  Nothing is saved. `quit` or `exit` has to be the line's only word. Any other line with "quit" in
-  it is refused.
+- `quit`, or the end of the input, goes straight to the couple, who talk about what was played. Of
+  a cue that you walk out of, they bring up only the mishaps. Nothing is saved. `quit` or `exit` has
+  to be the line's only word. Any other line with "quit" in it is refused.
+- A line means the same in every script. "Conduct" is a swish, so `conduct the hornpipe` swishes,
+  though `hornpipe` by itself dances.
+- A line isn't refused just because a known word in it might not be an order, and a wrong guess costs
+  a beat. In the rear, `stand right beside her` is taken as meant for the head, `stop trotting, sit`
+  only stops, and `won't kick` kicks.
 - "Don't" and "never" get a line refused, as "not" does. So does a first order of "no", "still" or
   "wait" with a different one after it, as in `no kicking` or `wait, stop`.
 - `stop` is for the end that you're in, unless the line names the other or one of its actions, as
