@@ -1,5 +1,5 @@
 // The couple's talk after the show, made from the record of the performance and nothing else.
-import ./cues { Cue }
+import ./cues { Cue, ScriptNumber, script_count }
 import ./performance { Accident, Outcome, Performance }
 import ./play/row_three
 
@@ -39,12 +39,21 @@ pub fn talk(show: Performance) -> List<Text> {
     if is_on_record(topic, show) { result.has(remark(topic)) }
   }
 
-  claim result.size == 2 + show.accidents.size + show.outcomes.size + parting(show).size
-  claim every at in 2..result.size - parting(show).size {
+  claim result.size == 3 + show.accidents.size + show.outcomes.size + parting(show).size
+  claim every at in 2..result.size - parting(show).size - 1 {
     any topic: Topic { is_on_record(topic, show) and result[at] == remark(topic) }
   }
 
-  ["--- Afterward ---", greeting(show)] + topics(show).map(topic => remark(topic)) + parting(show)
+  claim result.last() == sign_off(show.script_number)
+
+  ["--- Afterward ---", greeting(show)]
+    + topics(show).map(topic => remark(topic))
+    + parting(show)
+    + [sign_off(show.script_number)]
+}
+
+fn sign_off(script_number: ScriptNumber) -> Text {
+  "That was script {script_number} of {script_count}. To be surprised, start with --script any."
 }
 
 fn greeting(show: Performance) -> Text {

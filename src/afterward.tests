@@ -6,7 +6,7 @@ import ./tour { line_for }
 import ./understudy { Understudy }
 
 fn performed(commands: [Command]) -> Performance {
-  var show = Performance.new()
+  var show = Performance.new(1)
   for command in commands {
     if show.cue is not none { _ = show.play(command) }
   }
@@ -117,7 +117,7 @@ fn attempt_cue(edit game: Game, attempt: Attempt) -> (List<Text>, List<Text>) {
 }
 
 test "after a whole night, they credit and blame just what was typed" (attempts: [Attempt; 10]) {
-  var game = Game.new(), typed = List<Text>()
+  var game = Game.new(1), typed = List<Text>()
   var ending = game.start()
   for attempt in attempts {
     (lines, answer) = attempt_cue(edit game, attempt)
@@ -133,7 +133,7 @@ test "one stray command at any beat of a good night leaves their account true" {
   cue = each(Cue.all)
   recovers = each(true, false)
   good = Attempt { good_moves: 0, slips: [], recovers: true }
-  var at_cue = Game.new(), lead_up = List<Text>()
+  var at_cue = Game.new(1), lead_up = List<Text>()
   _ = at_cue.start()
   for _ in 0..Int(cue) { lead_up += attempt_cue(edit at_cue, good).0 }
 

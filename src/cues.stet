@@ -1,6 +1,10 @@
 // What the play asks of the horse, in order. The words are in script.stet.
 import ./horse { Horse, Mark }
 
+pub const script_count = 16
+
+pub type ScriptNumber = Int where 1 <= it <= script_count
+
 pub table Scene | number: Str | title: Str {
   green         | "One"       | "The Village Green, Without a Moon"
   inquiry       | "Two"       | "The Only Witness"

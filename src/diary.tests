@@ -251,10 +251,11 @@ fn Diary.blame(self, job: Job) -> Remark {
 // One remark for each paragraph after the heading, if the night ended here.
 pub fn Diary.talk(self) -> List<Remark> {
   things_done = @remarks + @about_posy
+  sign_off: Remark = ["That was script 1 of 16."]
   if Job.all.get(@jobs_over) is some(job) {
     prompt = if job == :posy and @times_asked > 0 { "Posy gets her line from Len. " } else { "" }
     greeting: Remark = ["before the end of Scene {job.scene},", "itself. {prompt}Maud and Len"]
-    return [greeting] + things_done + [["There's a matinee on Saturday"]]
+    return [greeting] + things_done + [["There's a matinee on Saturday"], sign_off]
   }
 
   changes: Text = match @wriggles {
@@ -271,5 +272,5 @@ pub fn Diary.talk(self) -> List<Remark> {
   }
 
   parting: List<Remark> = [["All those little girls"], [verdict], ["the car park"], ["THE END"]]
-  [[changes]] + things_done + parting
+  [[changes]] + things_done + parting + [sign_off]
 }

@@ -1,6 +1,7 @@
 // Turns each typed line into the paragraphs that answer it.
 import ./afterward
 import ./costume
+import ./cues { ScriptNumber }
 import ./horse { Command, End }
 import ./performance { Performance, Turn, longest_night }
 import ./script { Beat }
@@ -37,7 +38,9 @@ const beats_to_give_away = 3
 pub type Game { show: Performance, beats_since_wriggle: Int = 0, has_quit: Bool = false }
   claim 0 <= @beats_since_wriggle <= longest_night - @show.beats_left()
 
-pub fn Game.new() -> Game { Game { show: Performance.new() } }
+pub fn Game.new(script_number: ScriptNumber) -> Game {
+  Game { show: Performance.new(script_number) }
+}
 
 pub fn Game.is_over(self) -> Bool { @has_quit or @show.cue is none }
 

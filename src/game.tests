@@ -5,8 +5,8 @@ fn Game.type_in(edit self, lines: Str) -> Text {
   answer
 }
 
-fn started() -> Game {
-  var game = Game.new()
+fn started(script_number: ScriptNumber = 1) -> Game {
+  var game = Game.new(script_number)
   _ = game.start()
   game
 }
@@ -181,4 +181,14 @@ test "telling the horse to quit fidgeting doesn't end the night" {
   before = game.show
   _ = game.type_in(each("quit fidgeting", "quit steering", "quit it", "exit stage", "quit nodding"))
   expect not game.is_over() and game.show == before
+}
+
+test "the last paragraph names the script, however the night ends, and nothing else does" {
+  number = each(1..=16)
+  last_line = each("wait", "quit")
+  var game = Game.new(number)
+  var shown = game.start() + game.answer("help")
+  while not game.is_over() { shown += game.answer(last_line) }
+  expect shown.pop() == "That was script {number} of 16. To be surprised, start with --script any."
+  expect shown.filter(paragraph => paragraph.contains("script") or paragraph.contains("16")) == []
 }

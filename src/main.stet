@@ -61,7 +61,7 @@ fn play_night() uses Console, Stdin, files.read {
   // It doesn't stop until the game says that the night is over, unless the input can't be read.
   claim if succeeds { last Game.is_over returned true }
 
-  var game = Game.new(), input = io.stdin()
+  var game = Game.new(1), input = io.stdin()
   print(game.start())
   while not game.is_over() {
     if input.read_line() is some(line) {

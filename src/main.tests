@@ -47,6 +47,9 @@ test "bytes that aren't text, and the end of the input, are both taken calmly" w
     expect run.exit_code == 0 and run.stderr == ""
     expect run.stdout.contains("Custard doesn't know that one")
     expect run.stdout.contains("You unbutton the horse")
+    expect run.stdout.ends_with(
+      "comes out.\n\nThat was script 1 of 16. To be surprised, start with --script any.\n\n"
+    )
   })
 }
 

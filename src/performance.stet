@@ -1,5 +1,5 @@
 // Where the play has got to, and how one command moves it on.
-import ./cues { Cue }
+import ./cues { Cue, ScriptNumber }
 import ./horse { Command, Horse, Mark }
 import ./mishaps { Mishap, Situation }
 
@@ -8,6 +8,7 @@ const longest_cue = 16
 pub const longest_night = longest_cue * Cue.all.size
 
 pub type Performance {
+  pub readonly script_number: ScriptNumber = 1,
   pub readonly horse: Horse = Horse {},
   pub readonly cue: Cue? = Cue.entrance,        // This is none once the curtain is down.
   pub readonly calls: Int = 0,                  // How many times the cast has given this cue.
@@ -39,7 +40,7 @@ pub type Progress = called(Int) | holding(Int) | managed | covered
 // What one command led to. `mishaps` has those that happened for the first time.
 pub data Turn { cue: Cue, spot: Mark?, progress: Progress, mishaps: List<Mishap> }
 
-pub fn Performance.new() -> Performance { Performance {} }
+pub fn Performance.new(script_number: ScriptNumber) -> Performance { Performance { script_number } }
 
 pub fn Performance.has_had(self, mishap: Mishap) -> Bool {
   @accidents.any(accident => accident.mishap == mishap)
@@ -68,6 +69,8 @@ pub fn Performance.play(edit self, command: Command) -> Turn {
 
   // The play never touches the horse's instructions. Only the actor does.
   claim @horse == (old @horse).after(command)
+
+  claim @script_number == old @script_number
 
   // Every command brings the curtain nearer, and nothing skips a cue or ends the play early.
   claim @beats_left() < (old self).beats_left()

@@ -27,10 +27,10 @@ data Position { horse: Horse, cue: Cue, progress: Progress, calls: Int, held: In
 pub data Stop { lines: List<Text>, answer: List<Text>, turn: Turn, show: Performance, game: Game }
 
 pub fn visit_every_position(visit: fn(Stop)) {
-  var first_game = Game.new(), visited = Set<Position>()
+  var first_game = Game.new(1), visited = Set<Position>()
   _ = first_game.start()
   var pending: List<(List<Text>, Performance, Game)> = [
-    ([], Performance.new().after(:wait), first_game),
+    ([], Performance.new(1).after(:wait), first_game),
   ]
   while pending.pop() is some((earlier_lines, earlier, earlier_game)) {
     for command in commands {
