@@ -39,7 +39,15 @@ test "a mishap is placed in its scene" {
 }
 
 test "they tell a horse that reached Posy from one that didn't" {
-  outcome = Outcome { cue: :speech, is_managed: false, held: 1, horse: Horse {}, earlier: [] }
+  outcome = Outcome {
+    cue: :speech,
+    version: :first,
+    is_managed: false,
+    held: 1,
+    horse: Horse {},
+    earlier: [],
+  }
+
   expect remark(:outcome(outcome)).contains("she took hold of you")
   expect not remark(:outcome(Outcome { ..outcome, held: 0 })).contains("took hold")
 }
@@ -56,6 +64,7 @@ test "each thing that happened is brought up once, and Posy last" (commands: Lis
 test "they pass on the half of the moonrise that the actor missed" {
   outcome = Outcome {
     cue: :speech,
+    version: :first,
     is_managed: each(true, false),
     held: 2,
     horse: Horse {},
@@ -68,10 +77,10 @@ test "they pass on the half of the moonrise that the actor missed" {
 }
 
 // `ending` is the last answer of a night in which `lines` were typed.
-fn expect_true_account(lines: [Text], ending: [Text]) {
+fn expect_true_account(script_number: Int, lines: [Text], ending: [Text]) {
   heading = ending.find("--- Afterward ---") else panic("they said nothing")
   paragraphs = ending[heading + 1..].map(paragraph => paragraph.replace("\n  ", " "))
-  diary = Diary.of(lines)
+  diary = Diary.of(script_number, lines)
   expect diary.untruths.keys().filter(phrase => paragraphs.any(said => said.contains(phrase))) == []
 
   remarks = diary.talk()
@@ -84,7 +93,8 @@ fn expect_true_account(lines: [Text], ending: [Text]) {
 test "wherever the night ends, they credit and blame just what was typed" {
   tour.visit_every_position(stop => {
     var game = stop.game
-    expect_true_account(stop.lines, if game.is_over() { stop.answer } else { game.answer("quit") })
+    ending = if game.is_over() { stop.answer } else { game.answer("quit") }
+    expect_true_account(stop.show.script_number, stop.lines, ending)
   })
 }
 
@@ -117,7 +127,8 @@ fn attempt_cue(edit game: Game, attempt: Attempt) -> (List<Text>, List<Text>) {
 }
 
 test "after a whole night, they credit and blame just what was typed" (attempts: [Attempt; 10]) {
-  var game = Game.new(1), typed = List<Text>()
+  script_number = each(1..=16)
+  var game = Game.new(script_number), typed = List<Text>()
   var ending = game.start()
   for attempt in attempts {
     (lines, answer) = attempt_cue(edit game, attempt)
@@ -125,15 +136,16 @@ test "after a whole night, they credit and blame just what was typed" (attempts:
     ending = answer
   }
 
-  expect_true_account(typed, ending)
+  expect_true_account(script_number, typed, ending)
 }
 
 // Some remarks sum up a whole cue, so one odd beat anywhere in it could make them false.
 test "one stray command at any beat of a good night leaves their account true" {
+  script_number = each(1..=16)
   cue = each(Cue.all)
   recovers = each(true, false)
   good = Attempt { good_moves: 0, slips: [], recovers: true }
-  var at_cue = Game.new(1), lead_up = List<Text>()
+  var at_cue = Game.new(script_number), lead_up = List<Text>()
   _ = at_cue.start()
   for _ in 0..Int(cue) { lead_up += attempt_cue(edit at_cue, good).0 }
 
@@ -148,7 +160,7 @@ test "one stray command at any beat of a good night leaves their account true" {
       slips: Slips = [:command(command), :command(undo)]
       (lines, answer) = attempt_cue(edit game, Attempt { good_moves, slips, recovers })
       ending = if game.is_over() { answer } else { game.answer("quit") }
-      expect_true_account(lead_up + lines, ending)
+      expect_true_account(script_number, lead_up + lines, ending)
     }
   }
 }

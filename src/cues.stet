@@ -5,6 +5,9 @@ pub const script_count = 16
 
 pub type ScriptNumber = Int where 1 <= it <= script_count
 
+// A cue that's the same in every script has only a first version.
+pub type Version = first | second
+
 pub table Scene | number: Str | title: Str {
   green         | "One"       | "The Village Green, Without a Moon"
   inquiry       | "Two"       | "The Only Witness"
@@ -16,9 +19,10 @@ pub table Scene | number: Str | title: Str {
 
 // `patience` is how many beats the horse can get wrong before the cast covers for it.
 // `hold` is how many it has to get right, before the one that finishes the job.
-pub table Cue | scene: Scene | patience: Int | hold: Int = 0 {
+// `worth` is what its second version adds to a script's number, if it has one.
+pub table Cue | scene: Scene | patience: Int | hold: Int = 0 | worth: Int = 0 {
   entrance    | :green       | 7
-  witness     | :inquiry     | 6
+  witness     | :inquiry     | 6             | _             | 1
   offer       | :inquiry     | 5
   hornpipe    | :fair        | 6
   key         | :fair        | 10
@@ -30,6 +34,10 @@ pub table Cue | scene: Scene | patience: Int | hold: Int = 0 {
 }
 
 pub fn Cue.next(self) -> Cue? { Cue.all.get(Int(self) + 1) }
+
+pub fn Cue.version_in(self, script_number: ScriptNumber) -> Version {
+  if ((script_number - 1) & @worth) == 0 { :first } else { :second }
+}
 
 pub fn Cue.opens_scene(self) -> Bool { Cue.all.first_where(cue => cue.scene == @scene) == self }
 
@@ -44,14 +52,15 @@ pub fn Cue.spot(self, mark: Mark) -> Mark? {
   }
 }
 
-pub fn Cue.is_met(self, horse: Horse, spot: Mark?) -> Bool {
-  (spot is none or spot == horse.mark) and @likes(horse)
+pub fn Cue.is_met(self, version: Version, horse: Horse, spot: Mark?) -> Bool {
+  (spot is none or spot == horse.mark) and @likes(version, horse)
 }
 
 // Whether both ends are doing what the cue asks for, wherever they're doing it.
-fn Cue.likes(self, horse: Horse) -> Bool {
+fn Cue.likes(self, version: Version, horse: Horse) -> Bool {
   match self {
     :entrance => true
+    :witness if version == :second => horse.head == :shake
     :witness => horse.head == :nod
     :offer => horse.head == :shake
     :hornpipe => horse.head == :neigh and horse.rear == :dance

@@ -16,6 +16,11 @@ table Job  | scene: Str | beats: Int | credit: Str {
   bow      | "Six"      | 6          | "bow"
 }
 
+table changed_credit(job: Job) -> Str {
+  :witness => "You shook your head when she asked if you'd done it"
+  else     => panic("this job is the same in every script")
+}
+
 table head_doing(line: Str) -> Str? {
   "stop the head" => "keeping still"
   "left"          => "steering left"
@@ -43,6 +48,7 @@ table rear_doing(line: Str) -> Str? {
 pub type Remark = List<Text>
 
 pub type Diary {
+  script: Int,
   is_in_head: Bool = false,
   head: Text = "keeping still",
   rear: Text = "standing still",
@@ -60,10 +66,18 @@ pub type Diary {
   pub readonly untruths: Set<Text> = Set(),  // Phrases that some beat of the night has made false.
 }
 
-pub fn Diary.of(lines: [Text]) -> Diary {
-  var diary = Diary {}
+pub fn Diary.of(script: Int, lines: [Text]) -> Diary {
+  var diary = Diary { script }
   for line in lines { diary.note(line) }
   diary
+}
+
+// Whether tonight's script has the job's second version.
+fn Diary.is_changed(self, job: Job) -> Bool {
+  match job {
+    :witness => @script is 2 | 4 | 6 | 8 | 10 | 12 | 14 | 16
+    else => false
+  }
 }
 
 fn Diary.place(self) -> Str { places[@at] }
@@ -116,7 +130,7 @@ fn Diary.note(edit self, line: Str) {
 
 // Any beat of a job can make a phrase false, even one that's too early to count.
 fn Diary.note_untruths(edit self, job: Job, had_mishap: Bool) {
-  if denial(job) is some(phrase) and @is_doing(job) { @untruths.add(phrase) }
+  if denial(job, @is_changed(job)) is some(phrase) and @is_doing(job) { @untruths.add(phrase) }
   if job != :posy or @times_asked == 0 { return }
 
   // Steering and trotting are how the horse gets to her, so they don't count until she has hold.
@@ -131,26 +145,29 @@ fn Diary.note_untruths(edit self, job: Job, had_mishap: Bool) {
 }
 
 // The words that say that the horse never even tried. The rest say only that it didn't work.
-table denial(job: Job) -> Str? {
-  :witness  => "She wanted a nod, and she got"
-  :hornpipe => "We didn't get the hornpipe"
-  :polka    => "You didn't dance the polka"
-  :bow      => "you never took your bow"
-  else      => none
+table denial(job: Job, is_changed: Bool) -> Str? {
+  :witness  | false => "She wanted a nod, and she got"
+  :witness  | true  => "She wanted a shake, to clear your name, and she got"
+  :hornpipe | _     => "We didn't get the hornpipe"
+  :polka    | _     => "You didn't dance the polka"
+  :bow      | _     => "you never took your bow"
+  _         | _     => none
 }
 
-table too_early(job: Job) -> Str {
-  :witness  => "You nodded before she'd finished asking"
-  :hornpipe => "We had one bar of the hornpipe"
-  :polka    => "You'd finished your polka before"
-  :bow      => "You bowed along with the company"
-  else      => panic("the couple never deny this job")
+table too_early(job: Job, is_changed: Bool) -> Str {
+  :witness  | false => "You nodded before she'd finished asking"
+  :witness  | true  => "You shook your head before she'd accused you"
+  :hornpipe | _     => "We had one bar of the hornpipe"
+  :polka    | _     => "You'd finished your polka before"
+  :bow      | _     => "You bowed along with the company"
+  _         | _     => panic("the couple never deny this job")
 }
 
 fn Diary.possible_mishaps(self, job: Job, runs_off: Bool) -> List<(Text, Bool, Text)> {
   kicked = if @rear == "kicking" { @place() } else { "" }
   asked: Job? = if @times_asked > 0 { job } else { none }
   scene = "Scene {job.scene}"
+  changed = @is_changed(job)
   [
     ("gate", kicked == "gate" or (runs_off and @at == 0), "You had the gate down in {scene}."),
     ("pump", kicked == "pump", "When you kicked the pump, in {scene},"),
@@ -169,7 +186,12 @@ fn Diary.possible_mishaps(self, job: Job, runs_off: Bool) -> List<(Text, Bool, T
       @head.starts_with("steering") and @rear == "sitting",
       "In {scene} your front set off",
     ),
-    ("lie", asked == :witness and @head == "shaking", "You told them you never saw"),
+    (
+      "lie",
+      asked == :witness and not changed and @head == "shaking",
+      "You told them you never saw",
+    ),
+    ("confession", asked == :witness and changed and @head == "nodding", "You confessed"),
     ("glue", asked == :offer and @head == "nodding", "You nodded at the glue factory"),
     ("noise", asked == :key and @head == "neighing", "You neighed the Baron awake"),
   ]
@@ -180,7 +202,7 @@ fn Diary.sits_on(self, place: Str) -> Bool { @rear == "sitting" and @place() == 
 fn Diary.is_doing(self, job: Job) -> Bool {
   match job {
     :entrance => @place() == "trapdoor"
-    :witness => @head == "nodding"
+    :witness => @head == if @is_changed(job) { "shaking" } else { "nodding" }
     :offer => @head == "shaking"
     :hornpipe => @head == "neighing" and @rear == "dancing"
     :key => @head == "biting" and @place() == @target
@@ -210,6 +232,8 @@ fn Diary.finish(edit self, job: Job, is_managed: Bool) {
 }
 
 fn Diary.credit(self, job: Job) -> Remark {
+  if @is_changed(job) { return ["{changed_credit(job)}"] }
+
   detail: Text = match (job, @head[..], @rear[..]) {
     (:posy, "nuzzling", _) => "you gave her your nose"
     (:posy, "bowing", _) => "you put your head down"
@@ -224,7 +248,9 @@ fn Diary.credit(self, job: Job) -> Remark {
 }
 
 fn Diary.blame(self, job: Job) -> Remark {
-  if denial(job) is some(phrase) and @untruths.has(phrase) { return ["{too_early(job)}"] }
+  if denial(job, @is_changed(job)) is some(phrase) and @untruths.has(phrase) {
+    return ["{too_early(job, @is_changed(job))}"]
+  }
 
   is_still = @head == "keeping still" and @rear == "standing still"
   pose: Text = if is_still {
@@ -235,6 +261,9 @@ fn Diary.blame(self, job: Job) -> Remark {
 
   match job {
     :entrance => ["You never got to the trapdoor", "find you by the {@place()}."]
+    :witness if @is_changed(job) => [
+      "wanted a shake, to clear your name, and she got a head {@head}.",
+    ]
     :witness => ["She wanted a nod, and she got a head {@head}."]
     :offer => ["if she hadn't shaken your head for you"]
     :hornpipe => ["We didn't get the hornpipe. We got a horse {pose}."]
@@ -251,7 +280,7 @@ fn Diary.blame(self, job: Job) -> Remark {
 // One remark for each paragraph after the heading, if the night ended here.
 pub fn Diary.talk(self) -> List<Remark> {
   things_done = @remarks + @about_posy
-  sign_off: Remark = ["That was script 1 of 16."]
+  sign_off: Remark = ["That was script {@script} of 16."]
   if Job.all.get(@jobs_over) is some(job) {
     prompt = if job == :posy and @times_asked > 0 { "Posy gets her line from Len. " } else { "" }
     greeting: Remark = ["before the end of Scene {job.scene},", "itself. {prompt}Maud and Len"]

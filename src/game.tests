@@ -192,3 +192,46 @@ test "the last paragraph names the script, however the night ends, and nothing e
   expect shown.pop() == "That was script {number} of 16. To be surprised, start with --script any."
   expect shown.filter(paragraph => paragraph.contains("script") or paragraph.contains("16")) == []
 }
+
+// Plays `lines`, and expects each of `passages` in what's shown, in order.
+fn expect_night(script_number: ScriptNumber, lines: Str, passages: [Str]) {
+  var game = started(script_number), shown = ""
+  for line in lines.split(',') { shown += "{game.type_in(line)}\n" }
+  var unread = shown.words().list().join(" ")
+  for passage in passages {
+    wanted = passage.words().list().join(" ")
+    expect unread.contains(wanted)
+    unread = "{unread.cut_text(wanted).1 else ""}"
+  }
+}
+
+test "in script 2 Custard is the suspect, and a shake clears him" {
+  expect_night(2, "{scene_one}, wriggle, stop, wriggle, shake, quit", [
+    "in the paddock last night. Was it you that took it? Shake your head if you're innocent.",
+    "DAME: I said, was it YOU that TOOK the MOON? A shake will do.",
+    "The Dame taps her ear, and points firmly at your hindquarters.",
+    "The Dame wheels round and points at the Baron",
+    "MAUD: You shook your head when she asked if you'd done it. In our day nobody suspected the horse.",
+    "That was script 2 of 16.",
+  ])
+}
+
+test "in script 2 a nod is a confession" {
+  expect_night(2, "{scene_one}, stop, nod, shake, quit", [
+    "The Dame clutches her pearls. A villager sets off toward you with two pairs of handcuffs.",
+    "The Dame asks it again, larger.",
+    "The Dame wheels round and points at the Baron",
+    "LEN: You confessed to stealing the moon. Where did they think you'd put it?",
+    "MAUD: You shook your head when she asked if you'd done it.",
+  ])
+}
+
+test "the confession has its place in the closing rhyme, from either end" {
+  (last_line, mention) = each(
+    ("stop", "Our horse confessed that he had pinched the moon."),
+    ("wriggle", "rehearsed: two pairs of handcuffs, and a spoon."),
+  )
+  confession = "stop, nod, shake, stop, shake"
+  rest = "{scene_three},{scene_four},{scene_five}, wait, dance"
+  expect_night(2, "{scene_one},{confession},{rest},{last_line}", [mention])
+}

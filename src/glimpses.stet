@@ -1,6 +1,6 @@
 // As much of each answer as the understudy is allowed to know. The game itself never calls this.
 // glimpses.tests reads the same facts out of the words that are printed.
-import ./cues { Cue }
+import ./cues { Cue, Version }
 import ./horse { HeadAct, Mark, RearAct }
 import ./performance { Performance, Turn }
 
@@ -9,17 +9,18 @@ pub data Pose { head: HeadAct = :still, rear: RearAct = :still }
 // What the cast asks for, and where, if they name a place.
 pub data Errand { pose: Pose, place: Mark? = none }
 
-pub table errand_for(cue: Cue) -> Errand {
-  :entrance => Errand { pose: Pose {}, place: :trapdoor }
-  :witness  => Errand { pose: Pose { head: :nod } }
-  :offer    => Errand { pose: Pose { head: :shake } }
-  :hornpipe => Errand { pose: Pose { head: :neigh, rear: :dance } }
-  :key      => Errand { pose: Pose { head: :bite } }
-  :door     => Errand { pose: Pose { rear: :kick }, place: :tower }
-  :tunnel   => Errand { pose: Pose { rear: :sit }, place: :trapdoor }
-  :speech   => Errand { pose: Pose {} }
-  :polka    => Errand { pose: Pose { rear: :dance } }
-  :bow      => Errand { pose: Pose { head: :bow } }
+pub table errand_for(cue: Cue, version: Version) -> Errand {
+  :entrance | _       => Errand { pose: Pose {}, place: :trapdoor }
+  :witness  | :first  => Errand { pose: Pose { head: :nod } }
+  :witness  | :second => Errand { pose: Pose { head: :shake } }
+  :offer    | _       => Errand { pose: Pose { head: :shake } }
+  :hornpipe | _       => Errand { pose: Pose { head: :neigh, rear: :dance } }
+  :key      | _       => Errand { pose: Pose { head: :bite } }
+  :door     | _       => Errand { pose: Pose { rear: :kick }, place: :tower }
+  :tunnel   | _       => Errand { pose: Pose { rear: :sit }, place: :trapdoor }
+  :speech   | _       => Errand { pose: Pose {} }
+  :polka    | _       => Errand { pose: Pose { rear: :dance } }
+  :bow      | _       => Errand { pose: Pose { head: :bow } }
 }
 
 // Each end is told its own instruction, and where the horse is. Only the head is shown the
@@ -32,7 +33,12 @@ pub type Glimpse =
 pub fn glimpse(turn: Turn, show: Performance) -> Glimpse {
   horse = show.horse
   target: Mark? = if show.cue is some(:key | :speech) { show.spot } else { none }
-  errand: Errand? = if turn.progress is :called(_) { errand_for(turn.cue) } else { none }
+  errand: Errand? = if turn.progress is :called(_) {
+    errand_for(turn.cue, turn.version)
+  } else {
+    none
+  }
+
   match horse.occupied {
     :head => :from_head(horse.head, horse.mark, target)
     :rear => :from_rear(horse.rear, horse.mark, errand)

@@ -16,13 +16,14 @@ test "in every position, the whole glimpse can be read from what's printed" {
 
 test "no ad lib can be mistaken for another cue" {
   cue = each(Cue.all)
+  version = each(Version.all)
   var ad_libbed: List<Text> = ["{ad_libs.gentle_excuse}", "{ad_libs.encore}"]
   for mishap in Mishap.all {
     ad_libbed.push("{ad_libs.accident(mishap).heard}\n{ad_libs.excuse(mishap)}")
   }
 
   if cue == :bow { ad_libbed.push(ad_libs.epilogue(Mishap.all).heard) }
-  for call in script.passage(cue, :pump).calls {
-    expect read_errand(ad_libbed + [call.heard]) == errand_for(cue)
+  for call in script.passage(cue, version, :pump).calls {
+    expect read_errand(ad_libbed + [call.heard]) == errand_for(cue, version)
   }
 }

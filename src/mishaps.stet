@@ -1,5 +1,5 @@
 // What can go wrong. The words are in play/ad_libs.stet.
-import ./cues { Cue }
+import ./cues { Cue, Version }
 import ./horse { HeadAct, Horse, Mark, RearAct }
 
 // A mishap that wrecks a piece of scenery renames it for the rest of the night.
@@ -14,6 +14,7 @@ pub table Mishap | wrecks: Mark? = none | wreckage: Str = "" {
   concertina
   stretch
   denial
+  confession
   glue
   waking
 }
@@ -28,12 +29,13 @@ pub table tangle(head: HeadAct, rear: RearAct) -> Mishap? {
 
 // One beat of the play. The horse began it at `from`, and `is_given` says that the cast had already
 // given the cue, since nobody can answer a question wrongly before it's asked.
-pub data Situation { horse: Horse, from: Mark, cue: Cue, is_given: Bool }
+pub data Situation { horse: Horse, from: Mark, cue: Cue, version: Version, is_given: Bool }
 
 pub fn Mishap.happens(self, now: Situation) -> Bool {
   horse = now.horse
   kicks = horse.rear == :kick
   is_stuck = horse.rear == :trot and horse.head is :left | :right and horse.mark == now.from
+  is_first = now.version == :first
   match self {
     :gate => horse.mark == :gate and (kicks or is_stuck)
     :pump => horse.mark == :pump and kicks
@@ -42,7 +44,8 @@ pub fn Mishap.happens(self, now: Situation) -> Bool {
     :bustle => horse.mark == :trapdoor and kicks
     :wig => horse.mark == :trapdoor and horse.head == :bite
     :curtsy | :concertina | :stretch => tangle(horse.head, horse.rear) == self
-    :denial => now.is_given and now.cue == :witness and horse.head == :shake
+    :denial => now.is_given and now.cue == :witness and is_first and horse.head == :shake
+    :confession => now.is_given and now.cue == :witness and not is_first and horse.head == :nod
     :glue => now.is_given and now.cue == :offer and horse.head == :nod
     :waking => now.is_given and now.cue == :key and horse.head == :neigh
   }

@@ -1,5 +1,5 @@
 // Where the play has got to, and how one command moves it on.
-import ./cues { Cue, ScriptNumber }
+import ./cues { Cue, ScriptNumber, Version }
 import ./horse { Command, Horse, Mark }
 import ./mishaps { Mishap, Situation }
 
@@ -32,13 +32,20 @@ pub type Performance {
 pub data Accident { mishap: Mishap, cue: Cue }
 
 // How a cue ended, how the horse stood at that moment, and how it stood on each beat before.
-pub data Outcome { cue: Cue, is_managed: Bool, held: Int, horse: Horse, earlier: List<Horse> }
+pub data Outcome {
+  cue: Cue,
+  version: Version,
+  is_managed: Bool,
+  held: Int,
+  horse: Horse,
+  earlier: List<Horse>,
+}
 
 // `called` counts from 0, which is the cue as it's written. The rest are the cast's ad libs.
 pub type Progress = called(Int) | holding(Int) | managed | covered
 
 // What one command led to. `mishaps` has those that happened for the first time.
-pub data Turn { cue: Cue, spot: Mark?, progress: Progress, mishaps: List<Mishap> }
+pub data Turn { cue: Cue, version: Version, spot: Mark?, progress: Progress, mishaps: List<Mishap> }
 
 pub fn Performance.new(script_number: ScriptNumber) -> Performance { Performance { script_number } }
 
@@ -70,7 +77,9 @@ pub fn Performance.play(edit self, command: Command) -> Turn {
   // The play never touches the horse's instructions. Only the actor does.
   claim @horse == (old @horse).after(command)
 
+  // The script stays the same all night, and each cue is played as that script has it.
   claim @script_number == old @script_number
+  claim result.version == result.cue.version_in(@script_number)
 
   // Every command brings the curtain nearer, and nothing skips a cue or ends the play early.
   claim @beats_left() < (old self).beats_left()
@@ -108,6 +117,7 @@ pub fn Performance.play(edit self, command: Command) -> Turn {
         horse: @horse,
         from: old @horse.mark,
         cue: result.cue,
+        version: result.version,
         is_given: old @calls > 0,
       }))
   }
@@ -117,7 +127,8 @@ pub fn Performance.play(edit self, command: Command) -> Turn {
   } else {
     outcome = Outcome {
       cue: result.cue,
-      is_managed: result.cue.is_met(@horse, result.spot),
+      version: result.version,
+      is_managed: result.cue.is_met(result.version, @horse, result.spot),
       held: old @held,
       horse: @horse,
       earlier: old @earlier,
@@ -132,7 +143,15 @@ pub fn Performance.play(edit self, command: Command) -> Turn {
   }
 
   cue = @cue else panic("the curtain is down")
-  now = Situation { horse: @horse.after(command), from: @horse.mark, cue, is_given: @calls > 0 }
+  version = cue.version_in(@script_number)
+  now = Situation {
+    horse: @horse.after(command),
+    from: @horse.mark,
+    cue,
+    version,
+    is_given: @calls > 0,
+  }
+
   mishaps = Mishap.all.filter(mishap => mishap.happens(now) and not @has_had(mishap))
   @accidents += mishaps.map(mishap => Accident { mishap, cue })
   @horse = now.horse
@@ -141,7 +160,7 @@ pub fn Performance.play(edit self, command: Command) -> Turn {
   spot = @spot
 
   // A cue can't be met before it's given, so there's a free beat after each to get ready in.
-  progress: Progress = if @calls > 0 and cue.is_met(@horse, spot) {
+  progress: Progress = if @calls > 0 and cue.is_met(version, @horse, spot) {
     if @held < cue.hold { :holding(@held) } else { :managed }
   } else if @calls < cue.patience {
     :called(@calls)
@@ -160,7 +179,15 @@ pub fn Performance.play(edit self, command: Command) -> Turn {
     }
     :managed | :covered => {
       is_managed = progress == :managed
-      @outcomes.push(Outcome { cue, is_managed, held: @held, horse: @horse, earlier: @earlier })
+      @outcomes.push(Outcome {
+        cue,
+        version,
+        is_managed,
+        held: @held,
+        horse: @horse,
+        earlier: @earlier,
+      })
+
       @earlier = []
       @cue = cue.next()
       @calls = 0
@@ -169,5 +196,5 @@ pub fn Performance.play(edit self, command: Command) -> Turn {
     }
   }
 
-  Turn { cue, spot, progress, mishaps }
+  Turn { cue, version, spot, progress, mishaps }
 }

@@ -1,5 +1,5 @@
-fn waiting_for(cue: Cue, horse: Horse) -> Performance {
-  Performance { cue, horse, calls: 1, spot: cue.spot(horse.mark) }
+fn waiting_for(cue: Cue, horse: Horse, script_number: ScriptNumber = 1) -> Performance {
+  Performance { script_number, cue, horse, calls: 1, spot: cue.spot(horse.mark) }
 }
 
 test "a cue isn't met until it has been given" {
@@ -88,8 +88,8 @@ test "the horse has to come to her, and if it doesn't she's helped anyway" {
   expect show.play(:wait).progress == :covered
 }
 
-fn mishaps_of(cue: Cue, horse: Horse) -> List<Mishap> {
-  var show = waiting_for(cue, horse)
+fn mishaps_of(cue: Cue, horse: Horse, script_number: ScriptNumber = 1) -> List<Mishap> {
+  var show = waiting_for(cue, horse, script_number)
   show.play(:wait).mishaps
 }
 
@@ -115,5 +115,15 @@ test "a head that's left nodding takes the job in glue, once, and can still refu
   expect show.play(:wriggle).mishaps == []
   expect show.play(:wriggle).mishaps == [:glue]
   expect show.play(:wait).mishaps == []
+  expect show.play(:tell_head(:shake)).progress == :managed
+}
+
+expect mishaps_of(:witness, Horse { head: :nod }, script_number: 2) == [:confession]
+expect mishaps_of(:witness, Horse { head: :shake }, script_number: 2) == []
+
+test "a head that's left nodding confesses, but not before it's accused" {
+  var show = Performance { script_number: 2, cue: :witness, horse: Horse { head: :nod } }
+  expect show.play(:wait).mishaps == []
+  expect show.play(:wriggle).mishaps == [:confession]
   expect show.play(:tell_head(:shake)).progress == :managed
 }

@@ -1,5 +1,5 @@
 // Reads an answer as a player would, from its words alone.
-import ./cues { Cue }
+import ./cues { Cue, Version }
 import ./glimpses { Errand, Glimpse, Pose }
 import ./horse { HeadAct, Mark, RearAct }
 import ./script
@@ -50,8 +50,10 @@ pub fn read_errand(paragraphs: [Text]) -> Errand? {
 
 // How each cue ends, as it looks and as it sounds.
 const closing_words: List<Text> = Cue.all.flat_map(cue => {
-  passage = script.passage(cue, :pump)
-  [passage.managed, passage.covered].flat_map(beat => [unwrapped(beat.seen), unwrapped(beat.heard)])
+  Version.all
+    .map(version => script.passage(cue, version, :pump))
+    .flat_map(passage => [passage.managed, passage.covered])
+    .flat_map(beat => [unwrapped(beat.seen), unwrapped(beat.heard)])
 })
 
 pub fn ends_a_cue(paragraphs: [Text]) -> Bool {

@@ -1,5 +1,5 @@
 // The Stolen Moon, a pantomime. Every beat is written twice: as it looks, and as it sounds.
-import ./cues { Cue }
+import ./cues { Cue, Version }
 import ./horse { Mark }
 import ./play/fair
 import ./play/finale
@@ -14,11 +14,13 @@ pub data Beat { seen: Text, heard: Text }
 // so every call has to say what's wanted. `holding` has a beat for each of the cue's hold.
 pub data Passage { calls: List<Beat>, holding: List<Beat> = [], managed: Beat, covered: Beat }
 
-pub fn passage(cue: Cue, spot: Mark?) -> Passage {
+// A second version is written over its first, and keeps the sights of the first three calls.
+pub fn passage(cue: Cue, version: Version, spot: Mark?) -> Passage {
   claim result.calls.size == cue.patience and result.holding.size == cue.hold
 
   match cue {
     :entrance => green.entrance()
+    :witness if version == :second => inquiry.suspect()
     :witness => inquiry.witness()
     :offer => inquiry.offer()
     :hornpipe => fair.hornpipe()

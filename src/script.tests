@@ -2,17 +2,18 @@ import ./cues { Cue }
 import ./mishaps { Mishap }
 import ./play/ad_libs
 
-table key_words(cue: Cue) -> Str {
-  :entrance => "trapdoor"
-  :witness  => "nod"
-  :offer    => "shake"
-  :hornpipe => "dance neigh"
-  :key      => "bite"
-  :door     => "tower kick"
-  :tunnel   => "trapdoor sit"
-  :speech   => "stand quietly"
-  :polka    => "dance"
-  :bow      => "bow"
+table key_words(cue: Cue, version: Version) -> Str {
+  :entrance | _       => "trapdoor"
+  :witness  | :first  => "nod"
+  :witness  | :second => "shake"
+  :offer    | _       => "shake"
+  :hornpipe | _       => "dance neigh"
+  :key      | _       => "bite"
+  :door     | _       => "tower kick"
+  :tunnel   | _       => "trapdoor sit"
+  :speech   | _       => "stand quietly"
+  :polka    | _       => "dance"
+  :bow      | _       => "bow"
 }
 
 fn beats(passage: Passage) -> List<Beat> {
@@ -21,21 +22,24 @@ fn beats(passage: Passage) -> List<Beat> {
 
 test "the cast has something to say for every beat of a cue" {
   cue = each(Cue.all)
-  expect passage(cue, :pump).calls.size == cue.patience
-  expect passage(cue, :pump).holding.size == cue.hold
+  version = each(Version.all)
+  expect passage(cue, version, :pump).calls.size == cue.patience
+  expect passage(cue, version, :pump).holding.size == cue.hold
 }
 
 test "whenever the actor wriggles back, the cue can be heard" {
   cue = each(Cue.all)
-  for call in passage(cue, :pump).calls {
-    for word in key_words(cue).words() { expect call.heard.lower_ascii().contains(word) }
+  version = each(Version.all)
+  for call in passage(cue, version, :pump).calls {
+    for word in key_words(cue, version).words() { expect call.heard.lower_ascii().contains(word) }
   }
 }
 
 test "a spot that has to be seen is never heard" {
   cue = each(Cue.all)
-  expect beats(passage(cue, :pump)).map(beat => beat.heard)
-    == beats(passage(cue, each(Mark.all))).map(beat => beat.heard)
+  version = each(Version.all)
+  expect beats(passage(cue, version, :pump)).map(beat => beat.heard)
+    == beats(passage(cue, version, each(Mark.all))).map(beat => beat.heard)
 }
 
 // Speech is always written after a name in capitals and a colon.
@@ -44,7 +48,10 @@ fn has_speech(text: Str) -> Bool {
 }
 
 test "nobody speaks in what's seen" {
-  for beat in beats(passage(each(Cue.all), :pump)) { expect not has_speech(beat.seen) }
+  for beat in beats(passage(each(Cue.all), each(Version.all), :pump)) {
+    expect not has_speech(beat.seen)
+  }
+
   expect not has_speech(ad_libs.accident(each(Mishap.all)).seen)
   expect not has_speech(ad_libs.epilogue(Mishap.all).seen)
 }

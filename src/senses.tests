@@ -1,7 +1,7 @@
 // The proofs take it on trust that each sentence is filed under the right sense. These tests read
 // the sentences themselves, as the game prints them.
 import ./costume
-import ./cues { Cue }
+import ./cues { Cue, Version }
 import ./horse { HeadAct, Horse, Mark, RearAct }
 import ./mishaps { Mishap }
 import ./play/ad_libs
@@ -39,8 +39,10 @@ fn written_beats() -> List<Beat> {
   beats += Mishap.all.map(mishap => ad_libs.accident(mishap))
   for cue in Cue.all {
     for spot in Mark.all {
-      passage = script.passage(cue, spot)
-      beats += passage.calls + passage.holding + [passage.managed, passage.covered]
+      for version in Version.all {
+        passage = script.passage(cue, version, spot)
+        beats += passage.calls + passage.holding + [passage.managed, passage.covered]
+      }
     }
   }
 

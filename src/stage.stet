@@ -66,7 +66,7 @@ fn woven(mishap: Mishap, excuse: Str, turn: Turn) -> Beat {
 }
 
 pub fn scripted(turn: Turn) -> Beat {
-  passage = script.passage(turn.cue, turn.spot)
+  passage = script.passage(turn.cue, turn.version, turn.spot)
   match turn.progress {
     :called(call) => passage.calls[call]
     :holding(beat) => passage.holding[beat]

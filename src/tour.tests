@@ -1,5 +1,5 @@
 // Takes the real Game through every position that a player can get it into.
-import ./cues { Cue }
+import ./cues { Cue, ScriptNumber }
 import ./game { Game }
 import ./horse { Command, End, HeadAct, Horse, Mark, RearAct }
 import ./performance { Performance, Progress, Turn }
@@ -26,11 +26,17 @@ data Position { horse: Horse, cue: Cue, progress: Progress, calls: Int, held: In
 // A position, as it was first reached: by typing `lines`, the last of which got `answer`.
 pub data Stop { lines: List<Text>, answer: List<Text>, turn: Turn, show: Performance, game: Game }
 
+// Script 1 has the first version of every cue, and script 16 has every second version.
 pub fn visit_every_position(visit: fn(Stop)) {
-  var first_game = Game.new(1), visited = Set<Position>()
+  visit_script(1, visit)
+  visit_script(16, visit)
+}
+
+fn visit_script(script_number: ScriptNumber, visit: fn(Stop)) {
+  var first_game = Game.new(script_number), visited = Set<Position>()
   _ = first_game.start()
   var pending: List<(List<Text>, Performance, Game)> = [
-    ([], Performance.new(1).after(:wait), first_game),
+    ([], Performance.new(script_number).after(:wait), first_game),
   ]
   while pending.pop() is some((earlier_lines, earlier, earlier_game)) {
     for command in commands {
@@ -58,8 +64,9 @@ pub fn visit_every_position(visit: fn(Stop)) {
 }
 
 test "the tour gets to every beat of every cue, in both ends" {
+  script_number = each(1, 16)
   var beats = Set<(Cue, Progress, End)>()
-  visit_every_position(stop => {
+  visit_script(script_number, stop => {
     Stop { turn, show, .. } = stop
     beats.add((turn.cue, turn.progress, show.horse.occupied))
   })

@@ -1,4 +1,4 @@
-import ./cues { Cue }
+import ./cues { Cue, Version }
 import ./horse { HeadAct, RearAct }
 import ./play/moonrise
 import ./script
@@ -120,22 +120,23 @@ test "a bow can be taken with any capitals and punctuation" {
 }
 
 // The plain word for each action that the cast asks for during a cue.
-table asked_for(cue: Cue) -> Str {
-  :entrance => "trot right whoa"
-  :witness  => "nod"
-  :offer    => "shake"
-  :hornpipe => "dance neigh"
-  :key      => "bite look"
-  :door     => "right kick"
-  :tunnel   => "sit"
-  :speech   => "stand still"
-  :polka    => "dance"
-  :bow      => "still bow"
+table asked_for(cue: Cue, version: Version) -> Str {
+  :entrance | _       => "trot right whoa"
+  :witness  | :first  => "nod"
+  :witness  | :second => "shake"
+  :offer    | _       => "shake"
+  :hornpipe | _       => "dance neigh"
+  :key      | _       => "bite look"
+  :door     | _       => "right kick"
+  :tunnel   | _       => "sit"
+  :speech   | _       => "stand still"
+  :polka    | _       => "dance"
+  :bow      | _       => "still bow"
 }
 
 // Every speech that's made during a cue, and each of its sentences and clauses.
-fn quotations(cue: Cue) -> Set<Text> {
-  passage = script.passage(cue, :pump)
+fn quotations(cue: Cue, version: Version) -> Set<Text> {
+  passage = script.passage(cue, version, :pump)
   var beats = passage.calls + [passage.managed], quotes = Set<Text>()
   if cue == :speech { beats.push(moonrise.fidgeting()) }
   for beat in beats {
@@ -152,10 +153,11 @@ fn quotations(cue: Cue) -> Set<Text> {
 }
 
 test "the cast's own words get the action that they ask for, or are refused" {
+  version = each(Version.all)
   var misreadings = List<(Text, End, Command)>()
   for cue in Cue.all {
-    for quote in quotations(cue) {
-      asked = asked_for(cue).words().filter(word => quote.lower_ascii().contains(word))
+    for quote in quotations(cue, version) {
+      asked = asked_for(cue, version).words().filter(word => quote.lower_ascii().contains(word))
       if asked.is_empty() { continue }
       for occupied in End.all {
         :act(command) = understand(quote, occupied) else continue

@@ -1,5 +1,5 @@
 // Proves that every cue can be managed, by playing it. The game itself never calls this.
-import ./cues { Cue }
+import ./cues { Cue, Version }
 import ./glimpses { Errand, Glimpse, Pose, errand_for, glimpse }
 import ./horse { Command, HeadAct, Horse, Mark, RearAct }
 import ./performance { Performance }
@@ -17,12 +17,13 @@ pub fn manages(edit show: Performance) -> Bool {
 
   if show.calls == 0 { _ = show.play(:wait) }
   cue = show.cue else panic("a cue can't end as it's given")
+  version = cue.version_in(show.script_number)
   loop {
-    invariant show.cue == cue and show.calls > 0
-    invariant show.calls + beats_needed(cue, show.spot, show.horse) <= cue.patience + 1
+    invariant show.cue == cue and cue.version_in(show.script_number) == version and show.calls > 0
+    invariant show.calls + beats_needed(cue, version, show.spot, show.horse) <= cue.patience + 1
     decreases show.beats_left()
 
-    match show.play(next_move(errand_for(cue).pose, show.spot, show.horse)).progress {
+    match show.play(next_move(errand_for(cue, version).pose, show.spot, show.horse)).progress {
       :managed => return true
       :covered => return false
       :called(_) | :holding(_) => {}
@@ -39,18 +40,19 @@ pub fn manages_by_glimpses(edit show: Performance) -> Bool {
   claim never panics
 
   cue = show.cue else panic("the curtain is down")
+  spec version = cue.version_in(show.script_number)
   var understudy = Understudy.new()
   loop {
-    invariant show.cue == cue
+    invariant show.cue == cue and cue.version_in(show.script_number) == version
     invariant understudy.is_right_about(show)
     invariant understudy.is_in_time(cue, show)
     decreases show.beats_left()
 
-    proof each_move_helps(cue, show.spot, show.horse)
+    proof each_move_helps(cue, version, show.spot, show.horse)
     turn = show.play(understudy.next_move())
     if turn.progress is :managed | :covered { return turn.progress == :managed }
 
-    proof there_is_time(cue, show.spot, show.horse)
+    proof there_is_time(cue, version, show.spot, show.horse)
     understudy.learn(glimpse(turn, show))
   }
 }
@@ -106,8 +108,8 @@ fn next_move(wanted: Pose, spot: Mark?, horse: Horse) -> Command {
 }
 
 // At most how many beats `next_move` takes to meet the cue.
-spec fn beats_needed(cue: Cue, spot: Mark?, horse: Horse) -> Int {
-  pose = goal(errand_for(cue).pose, spot, horse)
+spec fn beats_needed(cue: Cue, version: Version, spot: Mark?, horse: Horse) -> Int {
+  pose = goal(errand_for(cue, version).pose, spot, horse)
   head_is_wrong = horse.head != pose.head
   rear_is_wrong = horse.rear != pose.rear
   this_end = Int(if horse.occupied == :head { head_is_wrong } else { rear_is_wrong })
@@ -127,8 +129,9 @@ spec fn beats_needed(cue: Cue, spot: Mark?, horse: Horse) -> Int {
 spec fn Understudy.is_right_about(self, show: Performance) -> Bool {
   target = if show.cue is some(:key | :speech) { show.spot } else { none }
   knows_head = @horse.head == show.horse.head and @target == target
-  knows_rear =
-    @horse.rear == show.horse.rear and show.cue is some(cue) and @errand == errand_for(cue)
+  knows_rear = @horse.rear == show.horse.rear
+    and show.cue is some(cue)
+    and @errand == errand_for(cue, cue.version_in(show.script_number))
   knows_place = @horse.occupied == show.horse.occupied and @horse.mark == show.horse.mark
   (not @has_looked or (knows_head and knows_place and show.calls > 0))
     and (@errand is none or (knows_rear and knows_place and show.calls > 0))
@@ -136,12 +139,13 @@ spec fn Understudy.is_right_about(self, show: Performance) -> Bool {
 
 // Finding things out uses up no more than the spare beats.
 spec fn Understudy.is_in_time(self, cue: Cue, show: Performance) -> Bool {
+  version = cue.version_in(show.script_number)
   if @has_looked and @errand is not none {
-    return show.calls + beats_needed(cue, show.spot, show.horse) <= cue.patience + 1
+    return show.calls + beats_needed(cue, version, show.spot, show.horse) <= cue.patience + 1
   }
 
   // A horse that's already comforting Posy hears no errand, and loses no time by wriggling.
-  if cue == :speech and show.calls > 0 and cue.is_met(show.horse, show.spot) {
+  if cue == :speech and show.calls > 0 and cue.is_met(version, show.horse, show.spot) {
     return show.calls <= 1 + spare_beats
   }
 
@@ -150,22 +154,23 @@ spec fn Understudy.is_in_time(self, cue: Cue, show: Performance) -> Bool {
   show.calls <= 1
 }
 
-proof fn each_move_helps(cue: Cue, spot: Mark?, horse: Horse) {
+proof fn each_move_helps(cue: Cue, version: Version, spot: Mark?, horse: Horse) {
   claim if any mark: Mark { spot == cue.spot(mark) } {
-    next = horse.after(next_move(errand_for(cue).pose, spot, horse))
-    if cue.is_met(next, spot) {
-      cue.hold == 0 or beats_needed(cue, spot, next) <= beats_needed(cue, spot, horse)
+    next = horse.after(next_move(errand_for(cue, version).pose, spot, horse))
+    if cue.is_met(version, next, spot) {
+      cue.hold == 0
+        or beats_needed(cue, version, spot, next) <= beats_needed(cue, version, spot, horse)
     } else {
-      beats_needed(cue, spot, next) < beats_needed(cue, spot, horse)
+      beats_needed(cue, version, spot, next) < beats_needed(cue, version, spot, horse)
     }
   } by {
     cases cue
   }
 }
 
-proof fn there_is_time(cue: Cue, spot: Mark?, horse: Horse) {
+proof fn there_is_time(cue: Cue, version: Version, spot: Mark?, horse: Horse) {
   claim if any mark: Mark { spot == cue.spot(mark) } {
-    1 <= beats_needed(cue, spot, horse) <= cue.patience - spare_beats
+    1 <= beats_needed(cue, version, spot, horse) <= cue.patience - spare_beats
   } by {
     cases cue
   }

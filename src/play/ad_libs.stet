@@ -45,6 +45,10 @@ pub fn accident(mishap: Mishap) -> Beat {
       seen: "The Dame's face falls. The Baron, astonished, begins to leave early.",
       heard: "BARON: He says no! Am I... am I innocent?",
     }
+    :confession => Beat {
+      seen: "The Dame clutches her pearls. A villager sets off toward you with two pairs of handcuffs.",
+      heard: "BARON: He confesses! And I was so sure that it was me!",
+    }
     :glue => Beat {
       seen: "The Baron shakes your hoof warmly. The whole front row has clutched its head.",
       heard: "BARON: He nods! He accepts! This has never happened before!",
@@ -67,6 +71,7 @@ pub table excuse(mishap: Mishap) -> Str {
   :concertina => "DAME: He folds up for the bus."
   :stretch    => "DAME: He's part dachshund, on his mother's side."
   :denial     => "DAME: That's a fly in his ear. Come back here, we're asking him again."
+  :confession => "DAME: He thought I said spoon. Put those away, we're asking him again."
   :glue       => "DAME: He's nodding off, it's your conversation. Ask him again."
   :waking     => "DAME: Only a nightmare, dear. Night, mare. Oh, please yourselves. Go to sleep."
 }
@@ -112,6 +117,7 @@ table evidence(mishap: Mishap) -> Str {
   :concertina => "two villagers being a very short horse"
   :stretch    => "six villagers being a very long horse"
   :denial     => "an imaginary fly"
+  :confession => "two pairs of handcuffs, and a spoon"
   :glue       => "a contract, torn in two"
   :waking     => "a pair of earmuffs for the Baron"
 }
@@ -127,6 +133,7 @@ table couplet(mishap: Mishap) -> Str {
   :concertina => "Our horse comes in a handy travel size.\nIt brings a little water to his eyes."
   :stretch    => "He also comes in long, for parties. Please\nBook early, and allow for extra knees."
   :denial     => "He said he never saw a thing, it's true.\nHe's modest. And a fly was passing through."
+  :confession => "Our horse confessed that he had pinched the moon.\nThe case is dropped. He thought that I said spoon."
   :glue       => "He took a job in glue, but by good luck\nHe changed his mind before he'd really stuck."
   :waking     => "He woke the Baron up, which shows his art:\nIt's only fair to give the man a start."
 }

@@ -61,6 +61,61 @@ pub fn witness() -> Passage {
   }
 }
 
+// The second version of `witness`.
+pub fn suspect() -> Passage {
+  first = witness()
+  calls: List<Beat> = [
+    Beat {
+      seen: first.calls[0].seen,
+      heard: """
+        Three low chords. Booing.
+        BARON GRUDGE: Candles! Candles! Only nine pounds each, now that there's no moon!
+        DAME: How very handy for you. Custard, you were out in the paddock last night. Was it you
+          that took it? Shake your head if you're innocent.
+        """,
+    },
+    Beat {
+      seen: first.calls[1].seen,
+      heard: "DAME: I said, was it YOU that TOOK the MOON? A shake will do.",
+    },
+    Beat {
+      seen: first.calls[2].seen,
+      heard: "BARON: The brute is guilty. An honest horse would shake his head.",
+    },
+    Beat {
+      seen: first.calls[3].seen,
+      heard: "PIP: Shake your head, Custard. It's the end with the ears.",
+    },
+    Beat {
+      seen: "All along the front row, small heads are going from side to side at you.",
+      heard: "A CHILD AT THE FRONT: He only has to shake his head. Did he do it, Mum?",
+    },
+    Beat {
+      seen: first.calls[5].seen,
+      heard: "DAME: One shake of the head, dear, and we can all get on with the plot.",
+    },
+  ]
+
+  Passage {
+    calls,
+    managed: Beat {
+      seen: first.managed.seen,
+      heard: """
+        DAME: Of course it wasn't! Then was it a long thin streak of misery with a tray?
+        EVERYONE: YES!
+        BARON: What an honest animal. Something will have to be done about that.
+        """,
+    },
+    covered: Beat {
+      seen: first.covered.seen,
+      heard: """
+        DAME: What's that? You were in bed by nine with a hot bran mash? And between ourselves it
+          was the Baron? Well, I never!
+        """,
+    },
+  }
+}
+
 pub fn offer() -> Passage {
   calls: List<Beat> = [
     Beat {

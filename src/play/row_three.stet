@@ -1,6 +1,6 @@
 // What Maud and Len say about each thing that the horse did. Maud was the head, so she has never
 // heard the play, and Len was the rear, so he has never seen it.
-import /src/cues { Cue }
+import /src/cues { Cue, Version }
 import /src/horse { End, Horse }
 import /src/mishaps { Mishap }
 import /src/performance { Outcome }
@@ -8,19 +8,20 @@ import /src/performance { Outcome }
 pub fn on_outcome(outcome: Outcome) -> Text {
   if outcome.is_managed { return on_managed(outcome) }
 
-  was_early = outcome.earlier.any(horse => outcome.cue.is_met(horse, spot: none))
-  if was_early and on_early(outcome.cue) is some(remark) { return remark }
+  was_early = outcome.earlier.any(horse => outcome.cue.is_met(outcome.version, horse, spot: none))
+  if was_early and on_early(outcome.cue, outcome.version) is some(remark) { return remark }
   on_covered(outcome)
 }
 
 // For a horse that did as it was asked in the free beat, and stopped before it could count. The
 // other cues need no such remark, since what's said of missing them is true even then.
-table on_early(cue: Cue) -> Str? {
-  :witness  => "MAUD: You nodded before she'd finished asking, and by the time she had, you'd stopped."
-  :hornpipe => "LEN: We had one bar of the hornpipe, and it was over before the piano had started."
-  :polka    => "LEN: You'd finished your polka before the rest of them had found their partners."
-  :bow      => "MAUD: You bowed along with the company, and you were up again when it came to your turn."
-  else      => none
+table on_early(cue: Cue, version: Version) -> Str? {
+  :witness  | :first  => "MAUD: You nodded before she'd finished asking, and by the time she had, you'd stopped."
+  :witness  | :second => "MAUD: You shook your head before she'd accused you, and by the time she had, you'd stopped."
+  :hornpipe | _       => "LEN: We had one bar of the hornpipe, and it was over before the piano had started."
+  :polka    | _       => "LEN: You'd finished your polka before the rest of them had found their partners."
+  :bow      | _       => "MAUD: You bowed along with the company, and you were up again when it came to your turn."
+  _         | _       => none
 }
 
 fn on_managed(outcome: Outcome) -> Text {
@@ -28,6 +29,10 @@ fn on_managed(outcome: Outcome) -> Text {
     :entrance => """
       LEN: When you came out to the trapdoor I thought, there's a horse. I'd no idea we looked like
         a horse.
+      """
+    :witness if outcome.version == :second => """
+      MAUD: You shook your head when she asked if you'd done it. In our day nobody suspected the
+        horse.
       """
     :witness => """
       MAUD: So that's what the nod's for. I always thought she was offering me a carrot.
@@ -110,6 +115,10 @@ fn on_covered(outcome: Outcome) -> Text {
     :entrance => """
       MAUD: You never got to the trapdoor for your entrance. She had to come and find you {place}.
       LEN: Stars do that.
+      """
+    :witness if outcome.version == :second => """
+      MAUD: She wanted a shake, to clear your name, and she got a head {horse.head.doing}.
+      LEN: I used to pull Maud's braces when there was a question. You'd nobody to pull yours.
       """
     :witness => """
       MAUD: She wanted a nod, and she got a head {horse.head.doing}.
@@ -205,6 +214,7 @@ pub fn on_mishap(mishap: Mishap, scene: Str) -> Text {
       MAUD: We've had whole holidays like that.
       """
     :denial => "LEN: You told them you never saw who took the moon. That's perjury, in a horse."
+    :confession => "LEN: You confessed to stealing the moon. Where did they think you'd put it?"
     :glue => """
       LEN: You nodded at the glue factory.
       MAUD: It's easily done, love. You get into a rhythm.
