@@ -27,7 +27,8 @@ fn topics(show: Performance) -> List<Topic> {
 
 fn remark(topic: Topic) -> Text {
   match topic {
-    :accident(accident) => row_three.on_mishap(accident.mishap, accident.cue.scene.number)
+    :accident(accident) =>
+      row_three.on_mishap(accident.mishap, accident.version, accident.cue.scene.number)
     :outcome(outcome) => row_three.on_outcome(outcome)
   }
 }

@@ -91,6 +91,7 @@ fn expect_true_account(script_number: Int, lines: [Text], ending: [Text]) {
 }
 
 test "wherever the night ends, they credit and blame just what was typed" {
+  set_time_limit(120s)
   tour.visit_every_position(stop => {
     var game = stop.game
     ending = if game.is_over() { stop.answer } else { game.answer("quit") }

@@ -23,7 +23,7 @@ pub table Scene | number: Str | title: Str {
 pub table Cue | scene: Scene | patience: Int | hold: Int = 0 | worth: Int = 0 {
   entrance    | :green       | 7
   witness     | :inquiry     | 6             | _             | 1
-  offer       | :inquiry     | 5
+  offer       | :inquiry     | 5             | _             | 2
   hornpipe    | :fair        | 6
   key         | :fair        | 10
   door        | :siege       | 11
@@ -62,6 +62,7 @@ fn Cue.likes(self, version: Version, horse: Horse) -> Bool {
     :entrance => true
     :witness if version == :second => horse.head == :shake
     :witness => horse.head == :nod
+    :offer if version == :second => horse.head == :nod
     :offer => horse.head == :shake
     :hornpipe => horse.head == :neigh and horse.rear == :dance
     :key => horse.head == :bite

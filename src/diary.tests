@@ -18,6 +18,7 @@ table Job  | scene: Str | beats: Int | credit: Str {
 
 table changed_credit(job: Job) -> Str {
   :witness => "You shook your head when she asked if you'd done it"
+  :offer   => "you nodded to say you minded"
   else     => panic("this job is the same in every script")
 }
 
@@ -76,6 +77,7 @@ pub fn Diary.of(script: Int, lines: [Text]) -> Diary {
 fn Diary.is_changed(self, job: Job) -> Bool {
   match job {
     :witness => @script is 2 | 4 | 6 | 8 | 10 | 12 | 14 | 16
+    :offer => @script is 3 | 4 | 7 | 8 | 11 | 12 | 15 | 16
     else => false
   }
 }
@@ -192,7 +194,16 @@ fn Diary.possible_mishaps(self, job: Job, runs_off: Bool) -> List<(Text, Bool, T
       "You told them you never saw",
     ),
     ("confession", asked == :witness and changed and @head == "nodding", "You confessed"),
-    ("glue", asked == :offer and @head == "nodding", "You nodded at the glue factory"),
+    (
+      "glue",
+      asked == :offer and not changed and @head == "nodding",
+      "You nodded at the glue factory",
+    ),
+    (
+      "glue",
+      asked == :offer and changed and @head == "shaking",
+      "You shook your head at the glue factory",
+    ),
     ("noise", asked == :key and @head == "neighing", "You neighed the Baron awake"),
   ]
 }
@@ -203,7 +214,7 @@ fn Diary.is_doing(self, job: Job) -> Bool {
   match job {
     :entrance => @place() == "trapdoor"
     :witness => @head == if @is_changed(job) { "shaking" } else { "nodding" }
-    :offer => @head == "shaking"
+    :offer => @head == if @is_changed(job) { "nodding" } else { "shaking" }
     :hornpipe => @head == "neighing" and @rear == "dancing"
     :key => @head == "biting" and @place() == @target
     :door => @rear == "kicking" and @place() == "tower"
@@ -265,6 +276,7 @@ fn Diary.blame(self, job: Job) -> Remark {
       "wanted a shake, to clear your name, and she got a head {@head}.",
     ]
     :witness => ["She wanted a nod, and she got a head {@head}."]
+    :offer if @is_changed(job) => ["if she hadn't nodded your head for you"]
     :offer => ["if she hadn't shaken your head for you"]
     :hornpipe => ["We didn't get the hornpipe. We got a horse {pose}."]
     :key => ["You left that key on its nail. You were by the {@place()} "]

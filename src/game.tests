@@ -235,3 +235,35 @@ test "the confession has its place in the closing rhyme, from either end" {
   rest = "{scene_three},{scene_four},{scene_five}, wait, dance"
   expect_night(2, "{scene_one},{confession},{rest},{last_line}", [mention])
 }
+
+test "in script 3 the Baron asks whether Custard would mind" {
+  expect_night(3, "{scene_one}, stop, nod, wriggle, quit", [
+    """
+      BARON: Such a clever horse is wasted here. I have an opening at my glue factory. It's at the
+      top of a large vat. Would you mind it very much? PIP: He does mind! Nod, Custard! [REAR,
+      """,
+    "MAUD: So that's what the nod's for.",
+    "That was script 3 of 16.",
+  ])
+}
+
+test "in script 3 it's a shake that takes the job in glue, and a nod that refuses it" {
+  expect_night(3, "{scene_one}, stop, nod, stop, shake, nod, quit", [
+    "The Baron holds out a sugar lump and asks you something, with a lovely smile.",
+    "The Baron shakes your hoof warmly. The whole front row has clutched its head.",
+    "Your ear catches the Baron across the moustache.",
+    """
+      LEN: You shook your head at the glue factory, and he took it that you didn't mind.
+      MAUD: It's easily done, love. You get into a rhythm.
+      MAUD: And you nodded to say you minded, quite right. Glue, Len! Forty years I've thought that
+      man was being nice.
+      """,
+  ])
+}
+
+test "the cast doesn't say that a horse nodded at the glue, if it shook its head" {
+  var game = started(3)
+  answer = game.type_in("{scene_one}, stop, nod, shake, wriggle")
+  expect answer.contains("He doesn't mind!") and answer.contains("That was a shudder")
+  expect not answer.contains("He nods") and not answer.contains("nodding")
+}

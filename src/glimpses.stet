@@ -13,7 +13,8 @@ pub table errand_for(cue: Cue, version: Version) -> Errand {
   :entrance | _       => Errand { pose: Pose {}, place: :trapdoor }
   :witness  | :first  => Errand { pose: Pose { head: :nod } }
   :witness  | :second => Errand { pose: Pose { head: :shake } }
-  :offer    | _       => Errand { pose: Pose { head: :shake } }
+  :offer    | :first  => Errand { pose: Pose { head: :shake } }
+  :offer    | :second => Errand { pose: Pose { head: :nod } }
   :hornpipe | _       => Errand { pose: Pose { head: :neigh, rear: :dance } }
   :key      | _       => Errand { pose: Pose { head: :bite } }
   :door     | _       => Errand { pose: Pose { rear: :kick }, place: :tower }

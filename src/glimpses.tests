@@ -19,7 +19,7 @@ test "no ad lib can be mistaken for another cue" {
   version = each(Version.all)
   var ad_libbed: List<Text> = ["{ad_libs.gentle_excuse}", "{ad_libs.encore}"]
   for mishap in Mishap.all {
-    ad_libbed.push("{ad_libs.accident(mishap).heard}\n{ad_libs.excuse(mishap)}")
+    ad_libbed.push("{ad_libs.accident(mishap, version).heard}\n{ad_libs.excuse(mishap, version)}")
   }
 
   if cue == :bow { ad_libbed.push(ad_libs.epilogue(Mishap.all).heard) }

@@ -46,7 +46,9 @@ pub fn Mishap.happens(self, now: Situation) -> Bool {
     :curtsy | :concertina | :stretch => tangle(horse.head, horse.rear) == self
     :denial => now.is_given and now.cue == :witness and is_first and horse.head == :shake
     :confession => now.is_given and now.cue == :witness and not is_first and horse.head == :nod
-    :glue => now.is_given and now.cue == :offer and horse.head == :nod
+    :glue => now.is_given
+      and now.cue == :offer
+      and horse.head == if is_first { :nod } else { :shake }
     :waking => now.is_given and now.cue == :key and horse.head == :neigh
   }
 }

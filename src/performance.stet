@@ -29,7 +29,7 @@ pub type Performance {
     <= @wriggles
     <= if @cue is some(cue) { longest_cue * Int(cue) + @calls + @held } else { longest_night }
 
-pub data Accident { mishap: Mishap, cue: Cue }
+pub data Accident { mishap: Mishap, cue: Cue, version: Version }
 
 // How a cue ended, how the horse stood at that moment, and how it stood on each beat before.
 pub data Outcome {
@@ -110,7 +110,8 @@ pub fn Performance.play(edit self, command: Command) -> Turn {
   // The record that the couple go by gains just what happened in this beat, and loses nothing.
   claim @wriggles == old @wriggles + if @horse.occupied == old @horse.occupied { 0 } else { 1 }
   claim @accidents
-    == old @accidents + result.mishaps.map(mishap => Accident { mishap, cue: result.cue })
+    == old @accidents
+      + result.mishaps.map(mishap => Accident { mishap, cue: result.cue, version: result.version })
   claim every mishap: Mishap {
     result.mishaps.has(mishap)
       == (not (old self).has_had(mishap) and mishap.happens(Situation {
@@ -153,7 +154,7 @@ pub fn Performance.play(edit self, command: Command) -> Turn {
   }
 
   mishaps = Mishap.all.filter(mishap => mishap.happens(now) and not @has_had(mishap))
-  @accidents += mishaps.map(mishap => Accident { mishap, cue })
+  @accidents += mishaps.map(mishap => Accident { mishap, cue, version })
   @horse = now.horse
   if command == :wriggle { @wriggles += 1 }
   if @calls == 0 { @spot = cue.spot(@horse.mark) }

@@ -127,3 +127,6 @@ test "a head that's left nodding confesses, but not before it's accused" {
   expect show.play(:wriggle).mishaps == [:confession]
   expect show.play(:tell_head(:shake)).progress == :managed
 }
+
+expect mishaps_of(:offer, Horse { head: :shake }, script_number: 3) == [:glue]
+expect mishaps_of(:offer, Horse { head: :nod }, script_number: 3) == []

@@ -22,6 +22,7 @@ pub fn passage(cue: Cue, version: Version, spot: Mark?) -> Passage {
     :entrance => green.entrance()
     :witness if version == :second => inquiry.suspect()
     :witness => inquiry.witness()
+    :offer if version == :second => inquiry.objection()
     :offer => inquiry.offer()
     :hornpipe => fair.hornpipe()
     :key => fair.key(spot else panic("the key is always hung somewhere"))

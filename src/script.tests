@@ -6,7 +6,8 @@ table key_words(cue: Cue, version: Version) -> Str {
   :entrance | _       => "trapdoor"
   :witness  | :first  => "nod"
   :witness  | :second => "shake"
-  :offer    | _       => "shake"
+  :offer    | :first  => "shake"
+  :offer    | :second => "nod"
   :hornpipe | _       => "dance neigh"
   :key      | _       => "bite"
   :door     | _       => "tower kick"
@@ -52,6 +53,6 @@ test "nobody speaks in what's seen" {
     expect not has_speech(beat.seen)
   }
 
-  expect not has_speech(ad_libs.accident(each(Mishap.all)).seen)
+  expect not has_speech(ad_libs.accident(each(Mishap.all), each(Version.all)).seen)
   expect not has_speech(ad_libs.epilogue(Mishap.all).seen)
 }

@@ -36,7 +36,10 @@ fn told_to(end: End) -> Set<Text> {
 
 fn written_beats() -> List<Beat> {
   var beats: List<Beat> = [moonrise.fidgeting(), ad_libs.epilogue([]), ad_libs.epilogue(Mishap.all)]
-  beats += Mishap.all.map(mishap => ad_libs.accident(mishap))
+  for version in Version.all {
+    beats += Mishap.all.map(mishap => ad_libs.accident(mishap, version))
+  }
+
   for cue in Cue.all {
     for spot in Mark.all {
       for version in Version.all {

@@ -56,11 +56,11 @@ fn woven_mishaps(before: Horse, turn: Turn, horse: Horse) -> List<Notice> {
 }
 
 pub fn first_telling(mishap: Mishap, turn: Turn) -> Beat {
-  woven(mishap, ad_libs.excuse(mishap), turn)
+  woven(mishap, ad_libs.excuse(mishap, turn.version), turn)
 }
 
 fn woven(mishap: Mishap, excuse: Str, turn: Turn) -> Beat {
-  accident = ad_libs.accident(mishap)
+  accident = ad_libs.accident(mishap, turn.version)
   line = if turn.cue == :speech { ad_libs.gentle_excuse } else { excuse }
   Beat { seen: accident.seen, heard: "{accident.heard}\n{line}" }
 }

@@ -124,7 +124,8 @@ table asked_for(cue: Cue, version: Version) -> Str {
   :entrance | _       => "trot right whoa"
   :witness  | :first  => "nod"
   :witness  | :second => "shake"
-  :offer    | _       => "shake"
+  :offer    | :first  => "shake"
+  :offer    | :second => "nod"
   :hornpipe | _       => "dance neigh"
   :key      | _       => "bite look"
   :door     | _       => "right kick"

@@ -1,9 +1,11 @@
 // How the cast works each mishap into the play. Most can happen in any scene, so they involve only
 // the Dame, who never leaves the stage.
+import /src/cues { Version }
 import /src/mishaps { Mishap }
 import /src/script { Beat }
 
-pub fn accident(mishap: Mishap) -> Beat {
+// `version` is that of the cue in which it happened.
+pub fn accident(mishap: Mishap, version: Version) -> Beat {
   match mishap {
     :gate => Beat {
       seen: "The gate leaves its hinges, thinks for a moment, and lies down in the wings.",
@@ -51,7 +53,10 @@ pub fn accident(mishap: Mishap) -> Beat {
     }
     :glue => Beat {
       seen: "The Baron shakes your hoof warmly. The whole front row has clutched its head.",
-      heard: "BARON: He nods! He accepts! This has never happened before!",
+      heard: match version {
+        :first => "BARON: He nods! He accepts! This has never happened before!"
+        :second => "BARON: He says no! He doesn't mind! This has never happened before!"
+      },
     }
     :waking => Beat {
       seen: "The Baron sits bolt upright. The Dame rocks his deckchair until he goes under again.",
@@ -60,20 +65,21 @@ pub fn accident(mishap: Mishap) -> Beat {
   }
 }
 
-pub table excuse(mishap: Mishap) -> Str {
-  :gate       => "DAME: And I now declare this village open."
-  :pump       => "DAME: He's struck water! Eleven years we've been on at the council!"
-  :haystack   => "DAME: There's my needle!"
-  :tower      => "DAME: People go all the way to Italy for that."
-  :bustle     => "DAME: Thank you, dear. That's been out since Whitsun."
-  :wig        => "DAME: It's the worry. I lost it all overnight. Give it here, it suits you too well."
-  :curtsy     => "DAME: He's very humble at one end, but it hasn't got through to the other."
-  :concertina => "DAME: He folds up for the bus."
-  :stretch    => "DAME: He's part dachshund, on his mother's side."
-  :denial     => "DAME: That's a fly in his ear. Come back here, we're asking him again."
-  :confession => "DAME: He thought I said spoon. Put those away, we're asking him again."
-  :glue       => "DAME: He's nodding off, it's your conversation. Ask him again."
-  :waking     => "DAME: Only a nightmare, dear. Night, mare. Oh, please yourselves. Go to sleep."
+pub table excuse(mishap: Mishap, version: Version) -> Str {
+  :gate       | _       => "DAME: And I now declare this village open."
+  :pump       | _       => "DAME: He's struck water! Eleven years we've been on at the council!"
+  :haystack   | _       => "DAME: There's my needle!"
+  :tower      | _       => "DAME: People go all the way to Italy for that."
+  :bustle     | _       => "DAME: Thank you, dear. That's been out since Whitsun."
+  :wig        | _       => "DAME: It's the worry. I lost it all overnight. Give it here, it suits you too well."
+  :curtsy     | _       => "DAME: He's very humble at one end, but it hasn't got through to the other."
+  :concertina | _       => "DAME: He folds up for the bus."
+  :stretch    | _       => "DAME: He's part dachshund, on his mother's side."
+  :denial     | _       => "DAME: That's a fly in his ear. Come back here, we're asking him again."
+  :confession | _       => "DAME: He thought I said spoon. Put those away, we're asking him again."
+  :glue       | :first  => "DAME: He's nodding off, it's your conversation. Ask him again."
+  :glue       | :second => "DAME: That was a shudder, it's your hair oil. Ask him again."
+  :waking     | _       => "DAME: Only a nightmare, dear. Night, mare. Oh, please yourselves. Go to sleep."
 }
 
 // The Dame makes no jokes while Posy is stuck.

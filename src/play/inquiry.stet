@@ -169,3 +169,57 @@ pub fn offer() -> Passage {
     },
   }
 }
+
+// The second version of `offer`.
+pub fn objection() -> Passage {
+  first = offer()
+  calls: List<Beat> = [
+    Beat {
+      seen: first.calls[0].seen,
+      heard: """
+        BARON: Such a clever horse is wasted here. I have an opening at my glue factory. It's at the
+          top of a large vat. Would you mind it very much?
+        PIP: He does mind! Nod, Custard!
+        """,
+    },
+    Beat {
+      seen: first.calls[1].seen,
+      heard: "BARON: It's a position you would stick with. Only a nod can get you out of it.",
+    },
+    Beat {
+      seen: first.calls[2].seen,
+      heard: "DAME: Of course you mind, he means to make you into envelopes! Nod, you great pudding!",
+    },
+    Beat {
+      seen: "A boy in the second row is standing on his chair, scarlet, with both thumbs up at you.",
+      heard: "EVERYONE: YES! HE MINDS! NOD YOUR HEAD!",
+    },
+    Beat {
+      seen: "The Baron unrolls a contract. Behind him, Posy's plaits are flying up and down.",
+      heard: "BARON: Unless I have a nod, I shall take it that you have nothing against it. Going...",
+    },
+  ]
+
+  Passage {
+    calls,
+    managed: Beat {
+      seen: first.managed.seen,
+      heard: """
+        A soft slap, as of felt on vicar.
+        BARON: He minds! Then sit in the dark! The moon is locked in my tower, and I have the only
+          key!
+        DAME: He does tell us a lot, doesn't he?
+        """,
+    },
+    covered: Beat {
+      seen: """
+        The Dame takes you by both ears and nods your head for you. The Baron sweeps off, patting a
+          big gold key on his belt.
+        """,
+      heard: """
+        DAME: He minds so much that he's seized up. I'll do it for him. There!
+        BARON: Then sit in the dark! The moon is locked in my tower, and I have the only key!
+        """,
+    },
+  }
+}

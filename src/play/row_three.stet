@@ -37,6 +37,10 @@ fn on_managed(outcome: Outcome) -> Text {
     :witness => """
       MAUD: So that's what the nod's for. I always thought she was offering me a carrot.
       """
+    :offer if outcome.version == :second => """
+      MAUD: And you nodded to say you minded, quite right. Glue, Len! Forty years I've thought that
+        man was being nice.
+      """
     :offer => """
       MAUD: And you shook your head at him, quite right. Glue, Len! Forty years I've thought that
         man was being nice.
@@ -124,6 +128,10 @@ fn on_covered(outcome: Outcome) -> Text {
       MAUD: She wanted a nod, and she got a head {horse.head.doing}.
       LEN: I used to pull Maud's braces for that one. You'd nobody to pull yours.
       """
+    :offer if outcome.version == :second => """
+      LEN: You'd have been glue, if she hadn't nodded your head for you.
+      MAUD: Glue, Len! Forty years I've thought that man was being nice.
+      """
     :offer => """
       LEN: You'd have been glue, if she hadn't shaken your head for you.
       MAUD: Glue, Len! Forty years I've thought that man was being nice.
@@ -177,7 +185,7 @@ fn pose(horse: Horse) -> Text {
 }
 
 // `scene` is the number of the scene that it happened in, in words.
-pub fn on_mishap(mishap: Mishap, scene: Str) -> Text {
+pub fn on_mishap(mishap: Mishap, version: Version, scene: Str) -> Text {
   match mishap {
     :gate => """
       MAUD: You had the gate down in Scene {scene}.
@@ -215,6 +223,10 @@ pub fn on_mishap(mishap: Mishap, scene: Str) -> Text {
       """
     :denial => "LEN: You told them you never saw who took the moon. That's perjury, in a horse."
     :confession => "LEN: You confessed to stealing the moon. Where did they think you'd put it?"
+    :glue if version == :second => """
+      LEN: You shook your head at the glue factory, and he took it that you didn't mind.
+      MAUD: It's easily done, love. You get into a rhythm.
+      """
     :glue => """
       LEN: You nodded at the glue factory.
       MAUD: It's easily done, love. You get into a rhythm.
