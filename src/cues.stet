@@ -24,7 +24,7 @@ pub table Cue | scene: Scene | patience: Int | hold: Int = 0 | worth: Int = 0 {
   entrance    | :green       | 7
   witness     | :inquiry     | 6             | _             | 1
   offer       | :inquiry     | 5             | _             | 2
-  hornpipe    | :fair        | 6
+  hornpipe    | :fair        | 6             | _             | 4
   key         | :fair        | 10
   door        | :siege       | 11
   tunnel      | :siege       | 9
@@ -64,6 +64,7 @@ fn Cue.likes(self, version: Version, horse: Horse) -> Bool {
     :witness => horse.head == :nod
     :offer if version == :second => horse.head == :nod
     :offer => horse.head == :shake
+    :hornpipe if version == :second => horse.head == :neigh and horse.rear == :swish
     :hornpipe => horse.head == :neigh and horse.rear == :dance
     :key => horse.head == :bite
     :door => horse.rear == :kick

@@ -17,9 +17,10 @@ table Job  | scene: Str | beats: Int | credit: Str {
 }
 
 table changed_credit(job: Job) -> Str {
-  :witness => "You shook your head when she asked if you'd done it"
-  :offer   => "you nodded to say you minded"
-  else     => panic("this job is the same in every script")
+  :witness  => "You shook your head when she asked if you'd done it"
+  :offer    => "you nodded to say you minded"
+  :hornpipe => "Conducting and neighing, on your own"
+  else      => panic("this job is the same in every script")
 }
 
 table head_doing(line: Str) -> Str? {
@@ -78,6 +79,7 @@ fn Diary.is_changed(self, job: Job) -> Bool {
   match job {
     :witness => @script is 2 | 4 | 6 | 8 | 10 | 12 | 14 | 16
     :offer => @script is 3 | 4 | 7 | 8 | 11 | 12 | 15 | 16
+    :hornpipe => @script is 5..=8 | 13..=16
     else => false
   }
 }
@@ -150,7 +152,8 @@ fn Diary.note_untruths(edit self, job: Job, had_mishap: Bool) {
 table denial(job: Job, is_changed: Bool) -> Str? {
   :witness  | false => "She wanted a nod, and she got"
   :witness  | true  => "She wanted a shake, to clear your name, and she got"
-  :hornpipe | _     => "We didn't get the hornpipe"
+  :hornpipe | false => "We didn't get the hornpipe"
+  :hornpipe | true  => "We never got the tail and the tune together"
   :polka    | _     => "You didn't dance the polka"
   :bow      | _     => "you never took your bow"
   _         | _     => none
@@ -159,7 +162,8 @@ table denial(job: Job, is_changed: Bool) -> Str? {
 table too_early(job: Job, is_changed: Bool) -> Str {
   :witness  | false => "You nodded before she'd finished asking"
   :witness  | true  => "You shook your head before she'd accused you"
-  :hornpipe | _     => "We had one bar of the hornpipe"
+  :hornpipe | false => "We had one bar of the hornpipe"
+  :hornpipe | true  => "You conducted one bar"
   :polka    | _     => "You'd finished your polka before"
   :bow      | _     => "You bowed along with the company"
   _         | _     => panic("the couple never deny this job")
@@ -215,7 +219,8 @@ fn Diary.is_doing(self, job: Job) -> Bool {
     :entrance => @place() == "trapdoor"
     :witness => @head == if @is_changed(job) { "shaking" } else { "nodding" }
     :offer => @head == if @is_changed(job) { "nodding" } else { "shaking" }
-    :hornpipe => @head == "neighing" and @rear == "dancing"
+    :hornpipe => @head == "neighing"
+      and @rear == if @is_changed(job) { "swishing" } else { "dancing" }
     :key => @head == "biting" and @place() == @target
     :door => @rear == "kicking" and @place() == "tower"
     :tunnel => @sits_on("trapdoor")
@@ -278,6 +283,7 @@ fn Diary.blame(self, job: Job) -> Remark {
     :witness => ["She wanted a nod, and she got a head {@head}."]
     :offer if @is_changed(job) => ["if she hadn't nodded your head for you"]
     :offer => ["if she hadn't shaken your head for you"]
+    :hornpipe if @is_changed(job) => ["the tail and the tune together. We got a horse {pose}."]
     :hornpipe => ["We didn't get the hornpipe. We got a horse {pose}."]
     :key => ["You left that key on its nail. You were by the {@place()} "]
     :door => ["You didn't kick the door in"]

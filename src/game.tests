@@ -267,3 +267,21 @@ test "the cast doesn't say that a horse nodded at the glue, if it shook its head
   expect answer.contains("He doesn't mind!") and answer.contains("That was a shudder")
   expect not answer.contains("He nods") and not answer.contains("nodding")
 }
+
+test "in script 5 Custard conducts the hornpipe" {
+  expect_night(5, "{scene_one},{scene_two}, wriggle, dance, swish, wriggle, neigh, quit", [
+    """
+      Roll up for Custard, the only horse in the county who can conduct the hornpipe with a swish of
+      his tail and neigh the tune at the same time!
+      """,
+    "The piano plays the way in. DAME: Swish at the back, neigh at the front. And!",
+    "BARON: I was promised a swish AND a neigh. I don't pay for halves.",
+    "In row three, Len is tugging at a string that isn't there. Maud puts a hand on his arm.",
+    """
+      The whole hall sways, with its eyes on something behind you. Every hand in it is clapping in
+      time. The Baron's eyelids droop, and the Dame puts a finger to her lips.
+      """,
+    "LEN: Conducting and neighing, on your own. I never knew that tail had it in it.",
+    "That was script 5 of 16.",
+  ])
+}

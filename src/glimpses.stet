@@ -15,7 +15,8 @@ pub table errand_for(cue: Cue, version: Version) -> Errand {
   :witness  | :second => Errand { pose: Pose { head: :shake } }
   :offer    | :first  => Errand { pose: Pose { head: :shake } }
   :offer    | :second => Errand { pose: Pose { head: :nod } }
-  :hornpipe | _       => Errand { pose: Pose { head: :neigh, rear: :dance } }
+  :hornpipe | :first  => Errand { pose: Pose { head: :neigh, rear: :dance } }
+  :hornpipe | :second => Errand { pose: Pose { head: :neigh, rear: :swish } }
   :key      | _       => Errand { pose: Pose { head: :bite } }
   :door     | _       => Errand { pose: Pose { rear: :kick }, place: :tower }
   :tunnel   | _       => Errand { pose: Pose { rear: :sit }, place: :trapdoor }

@@ -130,3 +130,11 @@ test "a head that's left nodding confesses, but not before it's accused" {
 
 expect mishaps_of(:offer, Horse { head: :shake }, script_number: 3) == [:glue]
 expect mishaps_of(:offer, Horse { head: :nod }, script_number: 3) == []
+
+test "conducting takes a swish and a neigh together, and dancing is no mishap" {
+  horse = Horse { head: each(:neigh, :still), rear: each(:swish, :dance, :still) }
+  var show = waiting_for(:hornpipe, horse, script_number: 5)
+  turn = show.play(:wait)
+  expect (turn.progress == :managed) == (horse.head == :neigh and horse.rear == :swish)
+  expect turn.mishaps == []
+}

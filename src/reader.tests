@@ -34,6 +34,7 @@ const errands: List<(Text, Errand)> = [
   ("bite", Errand { pose: Pose { head: :bite } }),
   ("kick tower", Errand { pose: Pose { rear: :kick }, place: :tower }),
   ("sit trapdoor", Errand { pose: Pose { rear: :sit }, place: :trapdoor }),
+  ("swish neigh", Errand { pose: Pose { head: :neigh, rear: :swish } }),
   ("dance neigh", Errand { pose: Pose { head: :neigh, rear: :dance } }),
   ("dance", Errand { pose: Pose { rear: :dance } }),
   ("shake", Errand { pose: Pose { head: :shake } }),

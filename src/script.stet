@@ -24,6 +24,7 @@ pub fn passage(cue: Cue, version: Version, spot: Mark?) -> Passage {
     :witness => inquiry.witness()
     :offer if version == :second => inquiry.objection()
     :offer => inquiry.offer()
+    :hornpipe if version == :second => fair.conducting()
     :hornpipe => fair.hornpipe()
     :key => fair.key(spot else panic("the key is always hung somewhere"))
     :door => siege.door()

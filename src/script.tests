@@ -8,7 +8,8 @@ table key_words(cue: Cue, version: Version) -> Str {
   :witness  | :second => "shake"
   :offer    | :first  => "shake"
   :offer    | :second => "nod"
-  :hornpipe | _       => "dance neigh"
+  :hornpipe | :first  => "dance neigh"
+  :hornpipe | :second => "swish neigh"
   :key      | _       => "bite"
   :door     | _       => "tower kick"
   :tunnel   | _       => "trapdoor sit"

@@ -28,7 +28,7 @@ table meaning(word: Str) -> Word? {
   "dance" or "dancing" or "hornpipe" or "polka" => :command(:tell_rear(:dance))
   "kick" or "kicking" or "buck"                => :command(:tell_rear(:kick))
   "sit" or "sitting"                           => :command(:tell_rear(:sit))
-  "swish" or "swishing" or "wag"               => :command(:tell_rear(:swish))
+  "swish" or "swishing" or "wag" or "conduct" or "conducting" => :command(:tell_rear(:swish))
   "wriggle" or "w" or "wiggle" or "switch" or "swap" => :command(:wriggle)
   "wait" or "z" or "look" or "listen" or "watch" => :command(:wait)
   "stop" or "stand" or "still" or "stay" or "halt" or "whoa" => :stop

@@ -59,7 +59,7 @@ const action_words = """
   biting grab eat nuzzle nuzzling comfort kiss bow bowing trot trots trotting walk gallop run dance
   dancing hornpipe polka kick kicking buck sit sitting swish swishing wag wriggle w wiggle switch swap
   wait z look listen watch stop stand still stay halt whoa head front forward forwards rear back
-  backward backwards nod? kick? look…
+  backward backwards conduct conducting nod? kick? look…
   """
 
 // One word of each kind, to stand on either side of an action.
@@ -126,7 +126,8 @@ table asked_for(cue: Cue, version: Version) -> Str {
   :witness  | :second => "shake"
   :offer    | :first  => "shake"
   :offer    | :second => "nod"
-  :hornpipe | _       => "dance neigh"
+  :hornpipe | :first  => "dance neigh"
+  :hornpipe | :second => "swish neigh"
   :key      | _       => "bite look"
   :door     | _       => "right kick"
   :tunnel   | _       => "sit"
@@ -267,3 +268,17 @@ test "\"take\" changes nothing in front of an action with a mark on it" {
     }
   }
 }
+
+test "conducting the hornpipe is a swish, and never a dance" {
+  line = each(
+    "conduct",
+    "conducting",
+    "conduct the hornpipe",
+    "conduct the hornpipe with a swish of his tail",
+    "a swish of his tail",
+  )
+  expect understand(line, each(End.all)) == :act(:tell_rear(:swish))
+}
+
+expect understand("dance the hornpipe", :rear) == :act(:tell_rear(:dance))
+expect understand("hornpipe", :rear) == :act(:tell_rear(:dance))

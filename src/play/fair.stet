@@ -64,6 +64,67 @@ pub fn hornpipe() -> Passage {
   }
 }
 
+// The second version of `hornpipe`.
+pub fn conducting() -> Passage {
+  first = hornpipe()
+  calls: List<Beat> = [
+    Beat {
+      seen: first.calls[0].seen,
+      heard: """
+        Fairground music, and eleven villagers saying rhubarb.
+        DAME (aside): Nothing sends a rich man to sleep like the arts. (Aloud.) Roll up for Custard,
+          the only horse in the county who can conduct the hornpipe with a swish of his tail and
+          neigh the tune at the same time!
+        """,
+    },
+    Beat {
+      seen: first.calls[1].seen,
+      heard: "The piano plays the way in.\nDAME: Swish at the back, neigh at the front. And!",
+    },
+    Beat {
+      seen: first.calls[2].seen,
+      heard: "BARON: I was promised a swish AND a neigh. I don't pay for halves.",
+    },
+    Beat {
+      seen: "In row three, Len is tugging at a string that isn't there. Maud puts a hand on his arm.",
+      heard: "PIP: Start the swish and leave it going, Custard. Then go and neigh.",
+    },
+    Beat {
+      seen: first.calls[4].seen,
+      heard: "The piano plays the way in again, with an edge.\nDAME: A swish! A neigh! Together!",
+    },
+    Beat {
+      seen: first.calls[5].seen,
+      heard: "DAME: One swish, one neigh, or I shall have to do it myself, and I've no tail.",
+    },
+  ]
+
+  Passage {
+    calls,
+    managed: Beat {
+      seen: """
+        The whole hall sways, with its eyes on something behind you. Every hand in it is clapping in
+          time. The Baron's eyelids droop, and the Dame puts a finger to her lips.
+        """,
+      heard: """
+        Your tail brings the piano in for the chorus, dead on your neigh, and the house hums along.
+        BARON: Culture. How very (yawn) improving.
+        DAME: He's going! Hush, now, everybody.
+        """,
+    },
+    covered: Beat {
+      seen: """
+        The Dame turns her back on Mrs. Achebe, and conducts her with the bustle. The Baron shuts
+          his eyes, and the Dame puts a finger to her lips.
+        """,
+      heard: """
+        Something upholstered beats time on the piano lid, neighing in a thin baritone.
+        BARON: I find I would rather be unconscious.
+        """,
+    },
+  }
+}
+
 // Nothing that's heard gives away `spot`, which is where the key hangs.
 pub fn key(spot: Mark) -> Passage {
   calls: List<Beat> = [

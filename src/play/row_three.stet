@@ -18,7 +18,8 @@ pub fn on_outcome(outcome: Outcome) -> Text {
 table on_early(cue: Cue, version: Version) -> Str? {
   :witness  | :first  => "MAUD: You nodded before she'd finished asking, and by the time she had, you'd stopped."
   :witness  | :second => "MAUD: You shook your head before she'd accused you, and by the time she had, you'd stopped."
-  :hornpipe | _       => "LEN: We had one bar of the hornpipe, and it was over before the piano had started."
+  :hornpipe | :first  => "LEN: We had one bar of the hornpipe, and it was over before the piano had started."
+  :hornpipe | :second => "LEN: You conducted one bar, neigh and all, before the piano had started."
   :polka    | _       => "LEN: You'd finished your polka before the rest of them had found their partners."
   :bow      | _       => "MAUD: You bowed along with the company, and you were up again when it came to your turn."
   _         | _       => none
@@ -44,6 +45,9 @@ fn on_managed(outcome: Outcome) -> Text {
     :offer => """
       MAUD: And you shook your head at him, quite right. Glue, Len! Forty years I've thought that
         man was being nice.
+      """
+    :hornpipe if outcome.version == :second => """
+      LEN: Conducting and neighing, on your own. I never knew that tail had it in it.
       """
     :hornpipe => """
       LEN: Dancing and neighing, on your own. It took us till our second year, and we were courting.
@@ -135,6 +139,10 @@ fn on_covered(outcome: Outcome) -> Text {
     :offer => """
       LEN: You'd have been glue, if she hadn't shaken your head for you.
       MAUD: Glue, Len! Forty years I've thought that man was being nice.
+      """
+    :hornpipe if outcome.version == :second => """
+      LEN: We never got the tail and the tune together. We got a horse {pose(horse)}.
+      MAUD: We got the postman's bustle, in two-four time.
       """
     :hornpipe => """
       LEN: We didn't get the hornpipe. We got a horse {pose(horse)}.
