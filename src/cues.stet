@@ -26,7 +26,7 @@ pub table Cue | scene: Scene | patience: Int | hold: Int = 0 | worth: Int = 0 {
   offer       | :inquiry     | 5             | _             | 2
   hornpipe    | :fair        | 6             | _             | 4
   key         | :fair        | 10
-  door        | :siege       | 11
+  door        | :siege       | 11            | _             | 8
   tunnel      | :siege       | 9
   speech      | :moonrise    | 12            | 2
   polka       | :finale      | 5
@@ -67,6 +67,7 @@ fn Cue.likes(self, version: Version, horse: Horse) -> Bool {
     :hornpipe if version == :second => horse.head == :neigh and horse.rear == :swish
     :hornpipe => horse.head == :neigh and horse.rear == :dance
     :key => horse.head == :bite
+    :door if version == :second => horse.head == :bite
     :door => horse.rear == :kick
     :tunnel => horse.rear == :sit
     :speech => horse.head is :still | :nuzzle | :bow and horse.rear is :still | :sit

@@ -20,6 +20,7 @@ table changed_credit(job: Job) -> Str {
   :witness  => "You shook your head when she asked if you'd done it"
   :offer    => "you nodded to say you minded"
   :hornpipe => "Conducting and neighing, on your own"
+  :door     => "You bit that door open"
   else      => panic("this job is the same in every script")
 }
 
@@ -80,6 +81,7 @@ fn Diary.is_changed(self, job: Job) -> Bool {
     :witness => @script is 2 | 4 | 6 | 8 | 10 | 12 | 14 | 16
     :offer => @script is 3 | 4 | 7 | 8 | 11 | 12 | 15 | 16
     :hornpipe => @script is 5..=8 | 13..=16
+    :door => @script >= 9
     else => false
   }
 }
@@ -180,7 +182,8 @@ fn Diary.possible_mishaps(self, job: Job, runs_off: Bool) -> List<(Text, Bool, T
     ("hay", kicked == "haystack" or @sits_on("haystack"), "haystack you flattened in {scene} "),
     (
       "tower",
-      (kicked == "tower" and job != :door) or (runs_off and @at > 0),
+      (kicked == "tower" and (job != :door or (changed and asked == :door)))
+        or (runs_off and @at > 0),
       "hit it, in {scene}.",
     ),
     ("Dame", kicked == "trapdoor", "You kicked the postman in {scene}."),
@@ -222,6 +225,7 @@ fn Diary.is_doing(self, job: Job) -> Bool {
     :hornpipe => @head == "neighing"
       and @rear == if @is_changed(job) { "swishing" } else { "dancing" }
     :key => @head == "biting" and @place() == @target
+    :door if @is_changed(job) => @head == "biting" and @place() == "tower"
     :door => @rear == "kicking" and @place() == "tower"
     :tunnel => @sits_on("trapdoor")
     :posy => @place() == @target
@@ -286,6 +290,7 @@ fn Diary.blame(self, job: Job) -> Remark {
     :hornpipe if @is_changed(job) => ["the tail and the tune together. We got a horse {pose}."]
     :hornpipe => ["We didn't get the hornpipe. We got a horse {pose}."]
     :key => ["You left that key on its nail. You were by the {@place()} "]
+    :door if @is_changed(job) => ["You didn't get that padlock off"]
     :door => ["You didn't kick the door in"]
     :tunnel => ["sit on the vicar for you, while you were {@rear} by the {@place()}."]
     :posy if @quiet_beats > 0 => ["You got to that little girl", "me speaking up"]

@@ -285,3 +285,29 @@ test "in script 5 Custard conducts the hornpipe" {
     "That was script 5 of 16.",
   ])
 }
+
+test "script 16 can be played with every second version met, and no mishap" {
+  night = """
+    {scene_one}, stop, w, w, shake, stop, w, w, nod, stop, w, swish, w, neigh, stop, w, trot, w, left,
+    bite, right, wait, wait, stop, w, w, bite, left, wait, stop, w, sit, trot, w, left, wait, stop, w,
+    stop, wait, wait, {scene_six}
+    """
+  expect_night(16, night, [
+    "DAME: I said, was it YOU that TOOK the MOON? A shake will do.",
+    "BARON: It's a position you would stick with. Only a nod can get you out of it.",
+    "The Baron has got out a tape measure, and is taking an interest in your hooves.",
+    "DAME: Swish at the back, neigh at the front. And!",
+    "The Dame tries the key, tugs, and is left holding half of it.",
+    "A green face rises at the tower's top window, wearing a nightcap.",
+    "A shriek from the front row. DAME: He's armed! Get to the tower and bite that padlock!",
+    "Posy is looking up at the hole in the sky. Her lips are moving.",
+    """
+      The padlock parts between your teeth, and silver light pours past you across the stage. The
+      Baron drops out of sight, pointing downward and gloating.
+      """,
+    "MAUD: You changed ends 15 times.",
+    "LEN: You bit that door open. And all that light comes out! Did it do that, every year?",
+    "LEN: Every cue, and nothing broken.",
+    "THE END That was script 16 of 16. To be surprised, start with --script any.",
+  ])
+}

@@ -18,7 +18,8 @@ pub table errand_for(cue: Cue, version: Version) -> Errand {
   :hornpipe | :first  => Errand { pose: Pose { head: :neigh, rear: :dance } }
   :hornpipe | :second => Errand { pose: Pose { head: :neigh, rear: :swish } }
   :key      | _       => Errand { pose: Pose { head: :bite } }
-  :door     | _       => Errand { pose: Pose { rear: :kick }, place: :tower }
+  :door     | :first  => Errand { pose: Pose { rear: :kick }, place: :tower }
+  :door     | :second => Errand { pose: Pose { head: :bite }, place: :tower }
   :tunnel   | _       => Errand { pose: Pose { rear: :sit }, place: :trapdoor }
   :speech   | _       => Errand { pose: Pose {} }
   :polka    | _       => Errand { pose: Pose { rear: :dance } }

@@ -36,11 +36,12 @@ pub fn Mishap.happens(self, now: Situation) -> Bool {
   kicks = horse.rear == :kick
   is_stuck = horse.rear == :trot and horse.head is :left | :right and horse.mark == now.from
   is_first = now.version == :first
+  may_kick_tower = now.cue == :door and (is_first or not now.is_given)
   match self {
     :gate => horse.mark == :gate and (kicks or is_stuck)
     :pump => horse.mark == :pump and kicks
     :haystack => horse.mark == :haystack and (kicks or horse.rear == :sit)
-    :tower => horse.mark == :tower and (is_stuck or (kicks and now.cue != :door))
+    :tower => horse.mark == :tower and (is_stuck or (kicks and not may_kick_tower))
     :bustle => horse.mark == :trapdoor and kicks
     :wig => horse.mark == :trapdoor and horse.head == :bite
     :curtsy | :concertina | :stretch => tangle(horse.head, horse.rear) == self

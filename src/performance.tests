@@ -138,3 +138,41 @@ test "conducting takes a swish and a neigh together, and dancing is no mishap" {
   expect (turn.progress == :managed) == (horse.head == :neigh and horse.rear == :swish)
   expect turn.mishaps == []
 }
+
+test "a bite opens the padlock only at the tower, and a kick never does" {
+  mark = each(Mark.all)
+  horse = Horse { head: each(:bite, :still), rear: each(:kick, :still), mark }
+  var show = waiting_for(:door, horse, script_number: 9)
+  expect (show.play(:wait).progress == :managed) == (horse.head == :bite and mark == :tower)
+}
+
+test "a rear that's left kicking at the padlock hits the tower, but not in the free beat" {
+  var show = Performance {
+    script_number: 9,
+    cue: :door,
+    horse: Horse { rear: :kick, mark: :tower },
+  }
+
+  expect show.play(:wriggle).mishaps == []
+  expect show.play(:wait).mishaps == [:tower]
+}
+
+test "trotting into the tower is a mishap even in the padlock's free beat" {
+  horse = Horse { head: :right, rear: :trot, mark: :tower }
+  var show = Performance { script_number: 9, cue: :door, horse }
+  expect show.play(:wait).mishaps == [:tower]
+}
+
+test "a script's number is 1 plus the worth of each second version in it" {
+  (number, changed) = each(
+    (1, ""),
+    (2, "witness"),
+    (3, "offer"),
+    (5, "hornpipe"),
+    (6, "witness hornpipe"),
+    (9, "door"),
+    (16, "witness offer hornpipe door"),
+  )
+  cues = Cue.all.filter(cue => cue.version_in(number) == :second)
+  expect cues.map(cue => "{cue.name}").join(" ") == changed
+}

@@ -31,6 +31,7 @@ const not_letters = ascii_set_where(c => c is not 'a'..='z')
 const errands: List<(Text, Errand)> = [
   ("stand quietly", Errand { pose: Pose {} }),
   ("bow", Errand { pose: Pose { head: :bow } }),
+  ("bite tower", Errand { pose: Pose { head: :bite }, place: :tower }),
   ("bite", Errand { pose: Pose { head: :bite } }),
   ("kick tower", Errand { pose: Pose { rear: :kick }, place: :tower }),
   ("sit trapdoor", Errand { pose: Pose { rear: :sit }, place: :trapdoor }),

@@ -27,6 +27,7 @@ pub fn passage(cue: Cue, version: Version, spot: Mark?) -> Passage {
     :hornpipe if version == :second => fair.conducting()
     :hornpipe => fair.hornpipe()
     :key => fair.key(spot else panic("the key is always hung somewhere"))
+    :door if version == :second => siege.padlock()
     :door => siege.door()
     :tunnel => siege.tunnel()
     :speech => moonrise.speech(spot else panic("Posy always stands somewhere"))

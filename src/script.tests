@@ -11,7 +11,8 @@ table key_words(cue: Cue, version: Version) -> Str {
   :hornpipe | :first  => "dance neigh"
   :hornpipe | :second => "swish neigh"
   :key      | _       => "bite"
-  :door     | _       => "tower kick"
+  :door     | :first  => "tower kick"
+  :door     | :second => "tower bite"
   :tunnel   | _       => "trapdoor sit"
   :speech   | _       => "stand quietly"
   :polka    | _       => "dance"

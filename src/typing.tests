@@ -129,7 +129,8 @@ table asked_for(cue: Cue, version: Version) -> Str {
   :hornpipe | :first  => "dance neigh"
   :hornpipe | :second => "swish neigh"
   :key      | _       => "bite look"
-  :door     | _       => "right kick"
+  :door     | :first  => "right kick"
+  :door     | :second => "right bite"
   :tunnel   | _       => "sit"
   :speech   | _       => "stand still"
   :polka    | _       => "dance"

@@ -56,6 +56,8 @@ fn on_managed(outcome: Outcome) -> Text {
       MAUD: You took that key off very cleanly.
       LEN: It's gold! I'd always had it down as a Yale.
       """
+    :door if outcome.version == :second =>
+      "LEN: You bit that door open. And all that light comes out! Did it do that, every year?"
     :door =>
       "LEN: Lovely kick, on the door. And all that light comes out! Did I do that, every year?"
     :tunnel => "LEN: You sat on the vicar nicely. Five vicars I've sat on, and it never palls."
@@ -151,6 +153,10 @@ fn on_covered(outcome: Outcome) -> Text {
     :key => """
       MAUD: You left that key on its nail. You were {place} when the stage manager threw it.
       LEN: She's wanted a part for years.
+      """
+    :door if outcome.version == :second => """
+      LEN: You didn't get that padlock off. I'd been looking forward to seeing that.
+      MAUD: There's a key under the mat, Len. There's always been a key under the mat.
       """
     :door => """
       LEN: You didn't kick the door in. I'd been looking forward to seeing that.

@@ -1,4 +1,5 @@
-// Scene Four: two jobs for the rear, each in a place that the head has to steer it to.
+// Scene Four: two jobs for the rear, each in a place that the head has to steer it to. The
+// padlock is a job for the head instead.
 import /src/script { Beat, Passage }
 
 pub fn door() -> Passage {
@@ -78,6 +79,88 @@ pub fn door() -> Passage {
         """,
       heard: """
         DAME: Oh, look, a spare one under the mat.
+        BARON: Curses! But you'll never catch me. I have a secret tunnel!
+        """,
+    },
+  }
+}
+
+// The second version of `door`.
+pub fn padlock() -> Passage {
+  first = door()
+  calls: List<Beat> = [
+    Beat {
+      seen: first.calls[0].seen,
+      heard: """
+        Somebody does an owl. There is a rattle, and a snap.
+        DAME: Well, that was a whole scene wasted. Custard! Come to the tower, show this padlock
+          your teeth, and give it a bite.
+        """,
+    },
+    Beat {
+      seen: first.calls[1].seen,
+      heard: "DAME: To the tower, dear, as far right as you can go. Then bite the padlock.",
+    },
+    Beat {
+      seen: first.calls[2].seen,
+      heard: "A padded thud.\nDAME: Ow. The padlock on this tower wants a bite from a professional.",
+    },
+    Beat {
+      seen: first.calls[3].seen,
+      heard: "BARON: Who's down there? I warn you, my tower's padlock is proof against all but a bite!",
+    },
+    Beat {
+      seen: first.calls[4].seen,
+      heard: "A shriek from the front row.\nDAME: He's armed! Get to the tower and bite that padlock!",
+    },
+    Beat {
+      seen: first.calls[5].seen,
+      heard: """
+        POSY (to herself, not as Pip): Come out, old Moon. Come out, old Moon.
+        DAME: Not yet, pet. First the horse has to bite the padlock off the tower.
+        """,
+    },
+    Beat {
+      seen: "The Dame chalks a large set of teeth on the tower door, and an arrow to the padlock.",
+      heard: "Chalk squeaks.\nDAME: Tower. Padlock. Bite. I can't make it much plainer.",
+    },
+    Beat {
+      seen: "The padlock drops off the tower door by itself. The Dame hangs it up again.",
+      heard: "A clink, hastily stopped.\nDAME: Locked as ever! Only a bite will open this tower!",
+    },
+    Beat {
+      seen: first.calls[8].seen,
+      heard: "BARON: Until this tower's padlock gets its bite, a word about the roof fund.",
+    },
+    Beat {
+      seen: first.calls[9].seen,
+      heard: "BARON: ...and the guttering.\nDAME: Bite the tower's padlock, Custard, for all our sakes.",
+    },
+    Beat {
+      seen: first.calls[10].seen,
+      heard: "DAME: One bite at the tower's padlock, or I shall be forced to have an idea.",
+    },
+  ]
+
+  Passage {
+    calls,
+    managed: Beat {
+      seen: """
+        The padlock parts between your teeth, and silver light pours past you across the stage. The
+          Baron drops out of sight, pointing downward and gloating.
+        """,
+      heard: """
+        A wooden clack, and the padlock hits the boards with a bang that Mrs. Achebe doubles.
+        BARON: Curses! But you'll never catch me. I have a secret tunnel!
+        """,
+    },
+    covered: Beat {
+      seen: """
+        The Dame lifts the doormat, finds a spare key and undoes the padlock. Silver light pours
+          across the stage, and the Baron drops out of sight, pointing downward and gloating.
+        """,
+      heard: """
+        DAME: Oh, look, a spare one under the mat. And it fits the padlock, fancy.
         BARON: Curses! But you'll never catch me. I have a secret tunnel!
         """,
     },
