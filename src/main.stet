@@ -1,18 +1,22 @@
 // Both Ends of the Horse: reads a line, prints what comes of it, and so on until the curtain.
 import io
 import unicode/wrapping
+import ./cues { ScriptNumber }
 import ./game { Game }
+import ./options
 import ./typing
 
 const page_width = 79.0
 
 // The player is shown only what the game gave, since that's all that has been through the senses.
+// The usage is shown instead of a night.
 claim never uses Stdout except [print]
 
 claim before print(paragraphs) {
   last Game.start returned paragraphs
     or last Game.answer returned paragraphs
     or last Game.leave returned paragraphs
+    or (last options.read returned :explain and paragraphs == ["{options.usage}"])
 }
 
 // The game is given what the player typed.
@@ -40,11 +44,12 @@ fn print(paragraphs: [Text]) {
 }
 
 // `uses` keeps standard error and files from becoming another way to tell the player something.
-fn play_night() uses Console, Stdin, files.read {
+fn play_night(script_number: ScriptNumber) uses Console, Stdin, files.read {
   claim never panics
 
   // There's one game, and each of its answers is printed.
   claim Game.new.calls.size <= 1, Game.start.calls.size <= 1
+  claim before Game.new(number) { number == script_number }
   claim after Game.start(_) returned paragraphs { print(paragraphs) called }
   claim after Game.answer(_, _) returned paragraphs { print(paragraphs) called }
   claim after Game.leave(_) returned paragraphs { print(paragraphs) called }
@@ -61,7 +66,7 @@ fn play_night() uses Console, Stdin, files.read {
   // It doesn't stop until the game says that the night is over, unless the input can't be read.
   claim if succeeds { last Game.is_over returned true }
 
-  var game = Game.new(1), input = io.stdin()
+  var game = Game.new(script_number), input = io.stdin()
   print(game.start())
   while not game.is_over() {
     if input.read_line() is some(line) {
@@ -72,4 +77,15 @@ fn play_night() uses Console, Stdin, files.read {
   }
 }
 
-fn main() { play_night() }
+fn main() -> u8 {
+  order = options.read(Env.args().map(argument => "{argument}")) catch mistake {
+    return io.report(2, mistake.message())
+  }
+
+  match order {
+    :play(choice) => play_night(choice.script_number())
+    :explain => print([options.usage])
+  }
+
+  0
+}

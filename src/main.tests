@@ -101,3 +101,68 @@ test "a player who only reads the screen gets every cue" (slips: [Command; 9]) w
     expect game.stdout().contains("LEN: Every cue")
   })
 }
+
+// These lines come to a different end in each of the first four scripts.
+const two_questions = "trot\nwriggle\nright\nwait\nstop\nnod\nshake\nnod\nwriggle\nwait\n"
+
+test "--script plays the script that it names, and no option plays script 1" with scenarios {
+  number = each(1..=16)
+  var game = Game.new(number)
+  var shown = game.start()
+  for line in two_questions.lines() { shown += game.answer(line) }
+  shown += game.leave()
+  scenarios.run(main, autostart: false, () => {
+    run = run_command("--script {number}", input: two_questions)
+    expect run.exit_code == 0 and run.stderr == ""
+    expect run.stdout == "{lay_out(shown).join("\n")}\n"
+    expect (run_command("", input: two_questions) == run) == (number == 1)
+  })
+}
+
+test "--script any plays exactly as the number that it drew would" with scenarios {
+  scenarios.run(main, autostart: false, () => {
+    for _ in 0..8 {
+      run = run_command("--script any", input: two_questions)
+      (_, some(rest)) = run.stdout.cut_text("That was script ") else panic("no script was named")
+      expect run == run_command("--script {rest.cut(' ').0}", input: two_questions)
+    }
+  })
+}
+
+test "--help explains the option, and plays nothing" with scenarios {
+  arguments = each("--help", "--help --script 3", "--script any --help")
+  scenarios.run(main, autostart: false, () => {
+    run = run_command(arguments, input: "trot\n")
+    expect run.exit_code == 0 and run.stderr == ""
+    expect run.stdout.contains("--script N plays script N, from 1 to 16.")
+    expect run.stdout.contains("--script any") and not run.stdout.contains("Scene One")
+  })
+}
+
+test "any other command line is refused, with the range" with scenarios {
+  arguments = each(
+    "--script 17",
+    "--script 0",
+    "--script -1",
+    "--script 99999999999999999999999",
+    "--script",
+    "--script ''",
+    "--script six",
+    "--script 1.5",
+    "--script ANY",
+    "--script --help",
+    "--script=3",
+    "--script 3 4",
+    "--script 3 --script 3",
+    "--script 17 --help",
+    "--help me",
+    "3",
+    "-h",
+    "--",
+    "''",
+  )
+  scenarios.run(main, autostart: false, () => {
+    run = run_command(arguments, input: "trot\n")
+    expect run.exit_code == 2 and run.stdout == "" and run.stderr.contains("from 1 to 16")
+  })
+}

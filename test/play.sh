@@ -33,3 +33,7 @@ expect_text "before the end of Scene One"
 # So is one that says "take" two million times before it names its action.
 { yes 'take' | head -n 2000000 | tr '\n' ' '; echo trot; } | "$PROGRAM" > out
 expect_text "[REAR, trotting]"
+
+# The real draw reaches every script. By chance it would miss one less than once in 10^15 runs.
+for _ in $(seq 600); do "$PROGRAM" --script any < /dev/null; done | grep '^That was script' > draws
+[ "$(sort -u draws | wc -l)" -eq 16 ] || { echo "the draws were:"; sort draws | uniq -c; exit 1; }
