@@ -1,3 +1,6 @@
+import ./glimpses { Errand }
+import ./reader { read_errand }
+
 // Plays commands that are separated by commas, and returns the answer to the last.
 fn Game.type_in(edit self, lines: Str) -> Text {
   var answer = ""
@@ -310,4 +313,28 @@ test "script 16 can be played with every second version met, and no mishap" {
     "LEN: Every cue, and nothing broken.",
     "THE END That was script 16 of 16. To be surprised, start with --script any.",
   ])
+}
+
+// Wriggles back, and returns what the cast can be heard asking for.
+fn Game.listen(edit self) -> Errand {
+  read_errand(@answer("wriggle")) else panic("nothing was asked for")
+}
+
+// Every choice that this player makes goes by the printed words.
+test "a player who goes back to listen gets every cue with no mishap, whatever the script" {
+  var game = started(each(1..=16))
+  _ = game.type_in("{scene_one}, stop")
+  for _question in 0..2 {
+    reply = game.listen().pose.head
+    _ = game.type_in("wriggle, {reply.name}, stop")
+  }
+
+  turn = game.listen().pose.rear
+  _ = game.type_in("{turn.name}, wriggle, neigh, stop, wriggle, trot, wriggle, left, bite")
+  _ = game.type_in("right, wait, wait, stop")
+  way_in = if game.listen().pose.rear == :kick { "kick, trot, wriggle" } else { "wriggle, bite" }
+  ending = game.type_in("{way_in}, left, wait, stop, wriggle, sit, {scene_five}, {scene_six}")
+  expect ending.contains("Every cue, and nothing broken")
+  expect game.show.outcomes.count(outcome => outcome.is_managed) == 10
+  expect game.show.accidents == []
 }

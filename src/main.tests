@@ -77,8 +77,9 @@ test "a night with \"take\" in it reads just as it does in plain words" with sce
 
 // Between each cue and the next, the player types one of `slips` and forgets everything.
 test "a player who only reads the screen gets every cue" (slips: [Command; 9]) with scenarios {
+  number = each(1..=16)
   scenarios.run(main, autostart: false, () => {
-    game = start_command("")
+    game = start_command("--script {number}")
     expect becomes_true(1s, () => game.stdout().contains("[REAR"))
     var player = Understudy.new(), cues_ended = 0, has_to_slip = false
     while not game.stdout().contains("THE END") {
