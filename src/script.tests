@@ -58,3 +58,16 @@ test "nobody speaks in what's seen" {
   expect not has_speech(ad_libs.accident(each(Mishap.all), each(Version.all)).seen)
   expect not has_speech(ad_libs.epilogue(Mishap.all).seen)
 }
+
+test "a later sight hints at its own version's answer, and never at the other's" {
+  (cue, first_hints, second_hints) = each(
+    (Cue.witness, "up and down", "side to side"),
+    (Cue.offer, "side to side,shakes your head", "up and down,nods your head"),
+    (Cue.hornpipe, "feet have started,jigs", "tugging at a string,conducts"),
+    (Cue.door, "a large hoof,drifts open", "teeth,padlock"),
+  )
+  first = beats(passage(cue, :first, none)).map(beat => beat.seen).join(" ")
+  second = beats(passage(cue, :second, none)).map(beat => beat.seen).join(" ")
+  for hint in first_hints.split(',') { expect first.contains(hint) and not second.contains(hint) }
+  for hint in second_hints.split(',') { expect second.contains(hint) and not first.contains(hint) }
+}
