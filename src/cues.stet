@@ -39,6 +39,11 @@ pub fn Cue.version_in(self, script_number: ScriptNumber) -> Version {
   if ((script_number - 1) & @worth) == 0 { :first } else { :second }
 }
 
+// A script's number is 1 plus the worth of each second version in it.
+claim every number: ScriptNumber {
+  number == 1 + Cue.all.sum(cue => if cue.version_in(number) == :second { cue.worth } else { 0 })
+}
+
 pub fn Cue.opens_scene(self) -> Bool { Cue.all.first_where(cue => cue.scene == @scene) == self }
 
 // Where the horse will have to go, if it's at `mark` when the cue is first given.

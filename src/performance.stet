@@ -53,6 +53,11 @@ pub fn Performance.has_had(self, mishap: Mishap) -> Bool {
   @accidents.any(accident => accident.mishap == mishap)
 }
 
+// Whether the two are the same in everything but their script's number.
+pub spec fn Performance.is_twin_of(self, other: Performance) -> Bool {
+  self == Performance { ..other, script_number: @script_number }
+}
+
 // No performance can go on for more commands than this.
 pub spec fn Performance.beats_left(self) -> Int {
   claim 0 <= result <= longest_night

@@ -35,3 +35,10 @@ pub fn passage(cue: Cue, version: Version, spot: Mark?) -> Passage {
     :bow => finale.bow()
   }
 }
+
+// A cue's first three calls look the same in both versions.
+pub proof fn versions_start_alike(cue: Cue, mark: Mark, spot: Mark?, call: Int) {
+  require spot == cue.spot(mark) and 0 <= call < 3
+
+  claim passage(cue, :first, spot).calls[call].seen == passage(cue, :second, spot).calls[call].seen
+}
