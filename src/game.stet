@@ -151,8 +151,6 @@ pub fn play_alike(edit game: Game, edit twin: Game, command: Command) -> ProofOn
   prove game.is_twin_of(twin)
   prove every turn: Turn {
     stage.happenings(before, turn, game.show) == stage.happenings(before, turn, twin.show)
-  } by {
-    stage.script_is_unseen(before, turn, game.show, twin.show)
   }
 
   prove stage.view(game.show) == stage.view(twin.show)

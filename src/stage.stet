@@ -87,11 +87,3 @@ fn place(show: Performance, mark: Mark) -> Text {
   if show.spot == mark and show.cue == :speech { label += " (Posy)" }
   if mark == show.horse.mark { "<{label}>" } else { label }
 }
-
-// What there is to notice depends on the script only through the turn's own version.
-pub proof fn script_is_unseen(before: Horse, turn: Turn, show: Performance, twin: Performance) {
-  require show.is_twin_of(twin)
-
-  claim happenings(before, turn, show) == happenings(before, turn, twin)
-  claim view(show) == view(twin)
-}
