@@ -2,7 +2,14 @@
 
 ## Open questions about the spec
 
-None.
+The ticket for prompts wants one "at any point in the play", which clashes with two rules that it
+doesn't name. The rules were kept.
+
+- Should a prompt reach the head? The prompter is a voice, and the head hears nothing (rule 2), and
+  may learn a version only by going back to listen (rule 9). For now the head is told to wriggle back.
+- Should a prompt name a cue's version before the cue is given? Rule 9 says that nothing may. For now,
+  between the end of one cue and the giving of the next, the prompter holds back the four cues that
+  have two versions.
 
 ## Rules that must always hold
 
@@ -23,6 +30,9 @@ Each holds in all sixteen scripts.
    beats, the head can find out only by going back to listen, or by what the horse's answer brings
    about.
 10. Without knowing my script, I can get through the night with every cue met and no mishap.
+11. Asking for a prompt never changes the night. With the answers to my prompts left out, it reads
+    exactly as if I had never asked.
+12. A prompt never tells me to do something that my script doesn't want for that cue.
 
 ## Other rules that a player would notice
 
@@ -41,8 +51,17 @@ Each holds in all sixteen scripts.
   answer. The closing rhyme and the couple go by the version that was played.
 - The command line is `--script N`, `--script any`, `--help` or nothing. `--help` may also stand
   beside a good `--script`. All else gets exit code 2, even `-h`, `--script=3` or a second `--script`.
-- `help`, and a line that the game can't make out, cost nothing. Everything else costs a beat, even
-  looking, wriggling, or giving an order that only the other end could take.
+- `help`, a prompt, and a line that the game can't make out, cost nothing. Everything else costs a
+  beat, even looking, wriggling, or giving an order that only the other end could take.
+- A line calls for a prompt if it has the word "prompt", with any punctuation, and no other word that
+  the game knows. Beside a known word it's skipped, so `take a prompt` bites, and `prompt ?` is `help`,
+  since a "?" by itself is a known word.
+- A prompt is one paragraph and the bearings. It gives the first cue that hasn't been met or covered
+  for, as the script has it, whatever the horse is already doing. It never says where the key or Posy
+  is. The couple don't bring prompts up, and a night with them can be flawless.
+  - In the head there's no prompt, only a line that says to wriggle back.
+  - If the cue has two versions and hasn't been given yet, the prompter says only to ask again once
+    it has. The other six are prompted even then.
 - A scene can be managed if each of its cues can be met in time. A horse that's already heading for
   the scenery may still hit it.
 - After each cue ends there's one free beat, in which the next is given. It can't be met, or answered
