@@ -4,6 +4,7 @@ import ./costume
 import ./cues { ScriptNumber }
 import ./horse { Command, End }
 import ./performance { Performance, Turn, longest_night }
+import ./prompter
 import ./script { Beat }
 import ./senses { Notice, noticed }
 import ./stage
@@ -94,6 +95,7 @@ pub fn Game.answer(edit self, line: Str) -> List<Text> {
   claim match request {
     :act(_) => any noticed(_, _) returned told { result == told + last_word(@show) }
     :help => any noticed(_, _) returned told { result == ["{help}"] + told }
+    :prompt => any noticed(_, _) returned told { result == told }
     :unclear(doubt) => result == ["{doubt.reply}"]
     :quit => result == afterward.talk(@show)
   }
@@ -101,6 +103,7 @@ pub fn Game.answer(edit self, line: Str) -> List<Text> {
   match typing.understand(line, @show.horse.occupied) {
     :act(command) => @play(command)
     :help => ["{help}"] + @tell([])
+    :prompt => @tell(prompter.prompt(@show))
     :unclear(doubt) => [doubt.reply]
     :quit => @leave()
   }

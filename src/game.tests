@@ -381,3 +381,30 @@ test "no version is given away in any script, whatever is typed" (commands: List
     for cue in changing_cues { expect_no_giveaway(script_number, cue, night) }
   }
 }
+
+test "a prompt is one paragraph, and then the bearings" {
+  var game = started()
+  expect game.answer("Prompt, please!") == [
+    "PROMPTER: Get to the trapdoor. In the rear, TROT. In the head, steer RIGHT.",
+    "[REAR, standing still]\nUnderfoot: drips of green paint, and GATE in Len's chalk.",
+  ]
+}
+
+test "the head can't hear the prompter" {
+  var game = started()
+  _ = game.answer("wriggle")
+  expect game.answer("prompt") == [
+    "No prompt can reach you through the padding. WRIGGLE back first.",
+    "[HEAD, keeping still]\n<gate> - pump - trapdoor - haystack - tower",
+  ]
+}
+
+test "the prompter holds back a cue with two versions until it's given" {
+  (script_number, reply) = each((1, "NOD"), (2, "SHAKE"))
+  var game = started(script_number)
+  _ = game.type_in("wriggle, right, wriggle, trot, wait")
+  expect game.answer("prompt")[0]
+    == "PROMPTER: Your cue is coming. Ask me again once it's been given."
+  _ = game.answer("stop")
+  expect game.answer("prompt")[0] == "PROMPTER: In the head, {reply}."
+}

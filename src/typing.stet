@@ -2,7 +2,7 @@
 import unicode
 import ./horse { Command, End }
 
-pub type Request = act(Command) | help | quit | unclear(Doubt)
+pub type Request = act(Command) | help | prompt | quit | unclear(Doubt)
 
 pub table Doubt | reply: Str {
   unknown       | "Custard doesn't know that one. HELP lists what he does know."
@@ -55,6 +55,9 @@ pub fn understand(line: Str, occupied: End) -> Request {
   if words.has(:negation) or opens_with_aside(bare_words) { return :unclear(:unknown) }
   if words.has(:joiner) { return :unclear(:several) }
   if words == [:help] { return :help }
+
+  // "Prompt" has no `meaning`, so beside a known word it's skipped like any stray one.
+  if words.is_empty() and bare_words.has("prompt") { return :prompt }
 
   // Leaving can't be undone, and "quit fidgeting" doesn't mean it.
   if words == [:quit] and bare_words.size == 1 { return :quit }

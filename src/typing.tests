@@ -283,3 +283,26 @@ test "conducting the hornpipe is a swish, and never a dance" {
 
 expect understand("dance the hornpipe", :rear) == :act(:tell_rear(:dance))
 expect understand("hornpipe", :rear) == :act(:tell_rear(:dance))
+
+test "\"prompt\" calls for one, with any capitals, marks and unknown words" {
+  mark = each(marks.char_list())
+  line =
+    each("prompt", "Prompt, please!", "call for a PROMPT", "prompt{mark}", "{mark}prompt{mark}")
+  expect understand(line, each(End.all)) == :prompt
+}
+
+test "a longer word isn't \"prompt\"" {
+  line = each("prompter", "prompts", "promptly", "impromptu", "prompté")
+  expect understand(line, each(End.all)) == :unclear(:unknown)
+}
+
+test "beside a word that the game knows, \"prompt\" is skipped" {
+  occupied = each(End.all)
+  for word in "{action_words} {company} take exit then never don’t steer ?".words() {
+    if word == "the" { continue }
+    for line in ["prompt {word}", "{word}, prompt!", "prompt? {word}"] {
+      stray = line.replace("prompt", "rhubarb")
+      expect (line, understand(line, occupied)) == (line, understand(stray, occupied))
+    }
+  }
+}
