@@ -31,6 +31,7 @@ const help = """
   Anywhere: WRIGGLE (or W) to change ends, WAIT (or an empty line), HELP, QUIT.
   Custard travels while the rear trots and the head steers. From left to right he passes the gate,
     the pump, the trapdoor, the haystack and the tower. The play moves on with every command.
+  If you're lost, call for a PROMPT. It costs nothing.
   """
 
 // An end that's been left this many beats gives itself away, once.

@@ -408,3 +408,10 @@ test "the prompter holds back a cue with two versions until it's given" {
   _ = game.answer("stop")
   expect game.answer("prompt")[0] == "PROMPTER: In the head, {reply}."
 }
+
+test "the help ends by offering a prompt, at the opening too" {
+  offer = "\nIf you're lost, call for a PROMPT. It costs nothing."
+  var game = Game.new(1)
+  expect game.start()[1].ends_with(offer)
+  expect game.answer("help")[0].ends_with(offer)
+}
