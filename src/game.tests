@@ -362,6 +362,7 @@ fn expect_no_giveaway(script_number: ScriptNumber, cue: Cue, lines: [Text]) {
     }
 
     expect answers_match and game.answer("help") == twin.answer("help")
+    expect game.answer("prompt") == twin.answer("prompt")
   }
 }
 

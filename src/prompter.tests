@@ -1,5 +1,9 @@
 import ./cues { ScriptNumber }
 import ./game { Game }
+import ./horse { Command, End, Horse, Mark }
+import ./mishaps { Mishap, Situation }
+import ./tour { line_for }
+import ./typing { understand }
 
 fn started(script_number: ScriptNumber) -> Game {
   var game = Game.new(script_number)
@@ -82,4 +86,116 @@ test "a cue with one version is prompted before it's given, and the night can st
   var game = started(1)
   for line in night.split(',') { _ = game.answer(line) }
   expect game.answer("bow").join("\n").contains("Every cue, and nothing broken")
+}
+
+type PromptCount = Int where 0 <= it <= 3
+
+test "prompts change nothing else in a night" (steps: List<(PromptCount, Command)>) {
+  script_number = each(1..=16)
+  last_line = each("wait", "quit")
+  var game = started(script_number), unprompted = started(script_number)
+  for (prompts, command) in steps {
+    if game.is_over() { return }
+    for _ in 0..prompts { _ = game.answer("prompt") }
+    expect game.answer(line_for(command)) == unprompted.answer(line_for(command))
+  }
+
+  while not game.is_over() {
+    _ = game.answer("prompt")
+    expect game.answer(last_line) == unprompted.answer(last_line)
+  }
+}
+
+// A prompt as a player would read it. An order is a sentence that ends in capitals.
+data Advice { destination: Text? = none, orders: List<Command> = [] }
+
+fn read_advice(words: Str) -> Advice {
+  var advice = Advice {}
+  for sentence in words.trim_suffix(".").split_text(". ") {
+    if sentence.strip_prefix("Get to ") is some(place) {
+      advice.destination = "{place.trim_prefix("the ")}"
+    } else if sentence == "STOP both ends" {
+      advice.orders += [Command.tell_head(:still), Command.tell_rear(:still)]
+    } else {
+      end: End = if sentence.starts_with("In the head, ") { :head } else { :rear }
+      expect sentence.starts_with("In the {end.name}, ")
+      :act(order) = understand(sentence, end) else panic("that isn't an order")
+      expect (order is :tell_head(_)) == (end == :head)
+      advice.orders.push(order)
+    }
+  }
+
+  advice
+}
+
+fn posed(orders: [Command], mark: Mark) -> Horse {
+  var horse = Horse { mark }
+  for order in orders {
+    if order is :tell_head(act) { horse.head = act }
+    if order is :tell_rear(act) { horse.rear = act }
+  }
+
+  horse
+}
+
+// This goes by the rules for meeting a cue and for mishaps, and not by a copy of the prompts.
+fn expect_good_advice(advice: Advice, show: Performance) {
+  cue = show.cue else panic("the curtain is down")
+  version = cue.version_in(show.script_number)
+  spot = if show.calls > 0 { show.spot } else { cue.spot(show.horse.mark) }
+  expect advice.destination == match cue {
+    :key => "key"
+    :speech => "Posy"
+    else => spot.map(mark => "{mark.name}")
+  }
+
+  horse = posed(advice.orders, spot else show.horse.mark)
+  now = Situation { horse, from: show.horse.mark, cue, version, is_given: true }
+  expect cue.is_met(version, horse, spot)
+  expect Mishap.all.filter(mishap => mishap.happens(now)) == []
+
+  // No order is to spare. The entrance's are the way to the trapdoor, and Posy's are to do nothing.
+  if cue == :entrance {
+    expect horse.head == :right and horse.rear == :trot
+    expect Int(show.horse.mark) < Int(Mark.trapdoor)
+  } else if cue != :speech {
+    for order in advice.orders {
+      others = advice.orders.filter(other => other != order)
+      expect not cue.is_met(version, posed(others, horse.mark), spot)
+    }
+  }
+}
+
+test "in every position, a prompt says just what the cue wants, or is held back for a reason" {
+  set_time_limit(120s)
+  tour.visit_every_position(stop => {
+    var game = stop.game
+    if game.is_over() { return }
+
+    [paragraph, bearings] = game.answer("prompt")[..] else panic("expected two paragraphs")
+    expect game == stop.game and bearings == stop.answer.last()
+    if stop.show.horse.occupied == :head {
+      expect paragraph == muffled
+    } else if stop.turn.progress is :managed | :covered
+        and stop.show.cue is some(:witness | :offer | :hornpipe | :door) {
+      expect paragraph == "PROMPTER: {too_soon}"
+    } else {
+      words = paragraph.strip_prefix("PROMPTER: ") else panic("the prompter didn't speak")
+      expect_good_advice(read_advice(words), stop.show)
+    }
+  })
+}
+
+test "the prompter's own words get an action that they name, or are refused" {
+  words = directions(each(Cue.all), each(Version.all))
+  occupied = each(End.all)
+  orders = read_advice(words).orders
+  expect understand("PROMPTER: {words}", occupied) is :act(order) and orders.has(order)
+
+  // A piece with no word in capitals, such as "In the rear", asks for no action.
+  for piece in words.split_in(ascii_set(".")) + words.split_in(ascii_set(".,")) {
+    if piece.words().any(word => word == word.upper_ascii()) {
+      expect understand(piece, occupied) is :act(command) and orders.has(command)
+    }
+  }
 }

@@ -9,13 +9,17 @@ import ./play/moonrise
 import ./script { Beat }
 import ./tour { Stop }
 
-// Every paragraph that reached an end on the tour, up to the curtain, and all of the costume's.
+// Every paragraph that reached an end on the tour, up to the curtain, with the answer to a prompt
+// in each position, and all of the costume's.
 fn told_to(end: End) -> Set<Text> {
   var told = Set<Text>()
   tour.visit_every_position(stop => {
     Stop { show, answer, .. } = stop
-    on_stage = answer[..answer.find("--- Afterward ---") else answer.size]
-    if show.horse.occupied == end { told.extend(on_stage) }
+    if show.horse.occupied != end { return }
+
+    told.extend(answer[..answer.find("--- Afterward ---") else answer.size])
+    var game = stop.game
+    if not game.is_over() { told.extend(game.answer("prompt")) }
   })
 
   for head in HeadAct.all {
