@@ -88,6 +88,16 @@ pub fn Game.answer(edit self, line: Str) -> List<Text> {
   claim @show == if request is :act(command) { (old @show).after(command) } else { old @show }
   claim @is_over() == (request == :quit or @show.cue is none)
 
+  // A prompt changes nothing at all. The rear is given the current cue as its script has it, unless
+  // that has two versions and hasn't been given yet.
+  claim if request == :prompt { self == old self }
+  claim if request == :prompt and @show.horse.occupied == :rear and @show.cue is some(cue) {
+    words = prompter.directions(cue, cue.version_in(@show.script_number))
+    if @show.calls > 0 or cue is not :witness | :offer | :hornpipe | :door {
+      result.size == 2 and result[0] == "PROMPTER: {words}"
+    }
+  }
+
   // No cue or mishap is kept from the player.
   claim every Performance.play(_, _) returned turn { tells_of(result, turn, @show.horse.occupied) }
 
@@ -159,6 +169,24 @@ pub fn play_alike(edit game: Game, edit twin: Game, command: Command) -> ProofOn
 
   prove stage.view(game.show) == stage.view(twin.show)
   proof_only(game.is_twin_of(twin) and (game.is_over() or answer == twins_answer))
+}
+
+// A prompt tells one script from another only in the rear, once a cue in which they differ has been
+// given. The game itself never calls this.
+pub fn prompt_alike(edit game: Game, edit twin: Game, line: Str) -> ProofOnly<Bool> {
+  proved require not game.is_over() and game.is_twin_of(twin)
+  proved require typing.understand(line, game.show.horse.occupied) == :prompt
+  proved require game.show.horse.occupied == :head
+    or game.show.calls == 0
+    or (game.show.cue is some(cue)
+      and cue.version_in(game.show.script_number) == cue.version_in(twin.show.script_number))
+  claim result
+
+  prove stage.view(game.show) == stage.view(twin.show)
+  prove game.tell(prompter.prompt(game.show)) == twin.tell(prompter.prompt(twin.show))
+  answer = game.answer(line)
+  twins_answer = twin.answer(line)
+  proof_only(answer == twins_answer)
 }
 
 spec fn Game.is_twin_of(self, other: Game) -> Bool {

@@ -6,7 +6,7 @@ import ./senses { Notice, felt, heard }
 const muffled = "No prompt can reach you through the padding. WRIGGLE back first."
 const too_soon = "Your cue is coming. Ask me again once it's been given."
 
-table directions(cue: Cue, version: Version) -> Str {
+pub table directions(cue: Cue, version: Version) -> Str {
   :entrance | _       => "Get to the trapdoor. In the rear, TROT. In the head, steer RIGHT."
   :witness  | :first  => "In the head, NOD."
   :witness  | :second => "In the head, SHAKE."
