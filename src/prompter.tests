@@ -91,6 +91,7 @@ test "a cue with one version is prompted before it's given, and the night can st
 type PromptCount = Int where 0 <= it <= 3
 
 test "prompts change nothing else in a night" (steps: List<(PromptCount, Command)>) {
+  set_time_limit(120s)
   script_number = each(1..=16)
   last_line = each("wait", "quit")
   var game = started(script_number), unprompted = started(script_number)

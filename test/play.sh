@@ -34,6 +34,10 @@ expect_text "before the end of Scene One"
 { yes 'take' | head -n 2000000 | tr '\n' ' '; echo trot; } | "$PROGRAM" > out
 expect_text "[REAR, trotting]"
 
+# And one that calls for a prompt two million times gets one.
+{ yes 'prompt' | head -n 2000000 | tr '\n' ' '; echo; } | "$PROGRAM" > out
+[ "$(grep -c '^PROMPTER: Get to the trapdoor' out)" -eq 1 ] || { cat out; exit 1; }
+
 # The real draw reaches every script. By chance it would miss one less than once in 10^15 runs.
 for _ in $(seq 600); do "$PROGRAM" --script any < /dev/null; done | grep '^That was script' > draws
 [ "$(sort -u draws | wc -l)" -eq 16 ] || { echo "the draws were:"; sort draws | uniq -c; exit 1; }
