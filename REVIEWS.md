@@ -61,3 +61,67 @@ These look deliberate, but each can hurt a player.
 
 README.md said it was proved that Posy is helped only by three quiet beats. In a scratch copy where
 one quiet beat was enough, every claim was still proved. The program itself does take three.
+
+## 2027-01-06, at b588eae (a second look at the same code)
+
+Three more small bugs, all in how a typed line is read. The code hasn't changed since the review
+above, so its two bugs still stand. Inputs are written in the same way.
+
+### Bugs
+
+1. **An order to stop can start the action, or stop the wrong end, if a word such as "go" or
+   "wriggle" comes before it.** NOTES.md says that `stop` is for the end that you're in "unless the
+   line names the other or one of its actions".
+   - Input: `go stop kicking` as the first line.
+     - Right answer: the rear stands still, as it does for `stop kicking`, or the line is refused.
+       It has no other order in it.
+     - What it did: "You start kicking out behind you", and the gate came down, so the night could no
+       longer be flawless. Likewise `trot` / `help, stop trotting!` gets "You go on trotting", and
+       `trot` / `dancing, stop` starts to dance.
+   - Input: `dance` / `w` / `nod` / `wriggle back to stop dancing`.
+     - Right answer: a wriggle, as `wriggle back to dance` gets, or "You can't reach the hind legs
+       from here", as `stop dancing` gets, or a refusal. The line names both the rear and its action,
+       so the head should go on nodding.
+     - What it did: "You face the front and keep still." and `[HEAD, keeping still]`, with the rear
+       still dancing. `go stop the rear` does the same, and in the rear,
+       `wriggle forward to stop nodding` stops the hind legs.
+2. **`stop the hind legs` in the head stops the head.** This is like `stop steering` above, but with
+   the name of an end and not of an action.
+   - Input: `dance` / `w` / `nod` / `stop the hind legs`.
+   - Right answer: "You can't reach the hind legs from here. WRIGGLE back first.", with the head still
+     nodding, as `stop the rear` gets. By the same rule in NOTES.md, the line names the other end.
+     "The hind legs" is what SPEC.md and that very message call it.
+   - What it did: "You face the front and keep still." The rear danced on, with no warning.
+3. **`donʼt kick` kicks, if its apostrophe is U+02BC,** which few keyboards give.
+   - Input: `donʼt kick` as the first line.
+   - Right answer: a refusal. NOTES.md says that "don't" gets a line refused, and it is with `'`, `’`
+     or `´`.
+   - What it did: kicked the gate down.
+
+### For the owner to decide
+
+README.md admits that "a stray word can win". These are the cases that a newcomer seems likeliest to meet.
+
+- **Asking for help with an action does it.** As a first line, `help kick` or `how do I kick` kicks the
+  gate down, though `help` is meant to cost nothing.
+- **`go back to listen` in the head only waits.** It costs a beat, and nothing says that the line was
+  read as a wait. `go back and listen`, which is the advice that `--help` gives, is refused.
+- **"Back" always means the rear.** In the rear, `wriggle back to the head` gets "You are in that end
+  already", which is untrue of the end that was named. In the head, `back to the head` leaves it.
+- **The Dame's "Feet still" stops only the head, if it's typed there.** At the bow, with the rear still
+  dancing from the polka, `feet still` / `bow` in the head gets "You go on keeping still", and then
+  the mishap of bowing while dancing. Rule 7 in NOTES.md forbids this if she means the hind feet.
+
+### Tried, and found nothing
+
+- A real terminal: Ctrl-D at the start and in the middle of a line, Ctrl-C, an arrow key, a backspace
+  and a bracketed paste.
+- Input that's closed, a folder or a non-blocking pipe, a NUL in a line, a last line with no ending, and
+  output to a full disk. Each either plays properly, or gives a message and a failing exit code.
+- 200,000 calls for help, and 20 MB lines made of one known word, of "?" or of bytes that aren't UTF-8.
+  Each took under a second. The worst line needed about 700 MB of memory.
+- 2,500 nights that begin well and then go astray at a random beat, so that late scenes are reached in
+  good order. A search of their 2,632 different paragraphs found no stray indent, doubled word or
+  unfilled blank, and the view of the stage always fitted on one row.
+- All of the play's words, read for a sight in the rear, a sound in the head, a hint at the wrong
+  version, and a remark or a rhyme that could be untrue, as after quitting or leaving Posy part way.
