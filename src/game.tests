@@ -416,3 +416,47 @@ test "the help ends by offering a prompt, at the opening too" {
   expect game.start()[1].ends_with(offer)
   expect game.answer("help")[0].ends_with(offer)
 }
+
+// Returns the first paragraph of the answer to one line, which may have commas in it.
+fn Game.reply_to(edit self, line: Str) -> Text { @answer(line)[0] }
+
+const hooves_down = "You put both hooves down and leave them there."
+const not_known = "Custard doesn't know that one. HELP lists what he does know."
+
+test "an order to stop is one wherever \"stop\" comes in the line" {
+  var game = started()
+  expect game.reply_to("go stop kicking") == "You go on standing still."
+  for line in ["help, stop trotting!", "dancing, stop"] {
+    _ = game.answer("trot")
+    expect game.reply_to(line) == hooves_down
+  }
+
+  expect game.answer("wait, stop") == ["{not_known}"]
+}
+
+test "the hind legs aren't stopped by an order for the head, or for both ends" {
+  var game = started()
+  _ = game.type_in("w, right, w, trot")
+  for line in ["stop both ends", "stop nodding, trot"] {
+    expect game.answer(line) == ["One thing at a time. There is only one of you."]
+  }
+
+  expect game.reply_to("stop steering").starts_with("You can't reach the head")
+  expect game.reply_to("stop walking") == hooves_down
+}
+
+test "the head isn't stopped by an order for the hind legs" {
+  var game = started()
+  _ = game.type_in("dance, w, nod")
+  for line in [
+    "stop the hind legs",
+    "wriggle back to stop dancing",
+    "wriggle to stop dancing",
+    "go stop the rear",
+    "keep the hind legs still",
+  ] {
+    expect game.reply_to(line).starts_with("You can't reach the hind legs")
+  }
+
+  expect game.reply_to("stop steering") == "You face the front and keep still."
+}
