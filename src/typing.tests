@@ -306,3 +306,84 @@ test "beside a word that the game knows, \"prompt\" is skipped" {
     }
   }
 }
+
+// All that a player may call each end in an order to stop, and some words that name neither.
+const head_words = """
+  head front forward forwards steer steering left l right r nod nodding yes shake shaking refuse neigh
+  neighing whinny sing singing bite biting grab eat nuzzle nuzzling comfort kiss bow bowing
+  """
+const rear_words = """
+  rear back backward backwards hind trot trots trotting walk walking gallop galloping run running dance
+  dancing hornpipe polka kick kicking buck sit sitting swish swishing wag conduct conducting
+  """
+const endless_words = "the go turn help wriggle look take exit prompt stand"
+
+// Returns each of those words, with the ends that it names.
+fn stop_vocabulary() -> List<(Text, List<End>)> {
+  var vocabulary: List<(Text, List<End>)> = [("both", [:head, :rear])]
+  for word in head_words.words() { vocabulary.push((word, [:head])) }
+  for word in rear_words.words() { vocabulary.push((word, [:rear])) }
+  for word in endless_words.words() { vocabulary.push((word, [])) }
+  vocabulary
+}
+
+table stop_wanted(names_head: Bool, names_rear: Bool, occupied: End) -> Request {
+  true  | true  | _     => :unclear(:several)
+  true  | false | _     => :act(:tell_head(:still))
+  false | true  | _     => :act(:tell_rear(:still))
+  false | false | :head => :act(:tell_head(:still))
+  false | false | :rear => :act(:tell_rear(:still))
+}
+
+test "an order to stop is for the end that it names, whatever the order of its words" {
+  // "Stand" makes an order to stop when it leads, and the other three do so anywhere.
+  stop = each("stop", "halt", "whoa", "stand")
+  at = if stop == "stand" { 0 } else { each(0..=2) }
+  occupied = each(End.all)
+  vocabulary = stop_vocabulary()
+  for (first, first_ends) in vocabulary {
+    for (second, second_ends) in vocabulary {
+      var words: List<Text> = [first, second]
+      words.insert(at, stop)
+      line = words.join(" ")
+      named = first_ends + second_ends
+      wanted = stop_wanted(named.has(:head), named.has(:rear), occupied)
+      expect (line, understand(line, occupied)) == (line, wanted)
+    }
+  }
+}
+
+test "no stop starts anything, or stops the wrong end" (picks: List<(u8, u8)>, occupied: End) {
+  var vocabulary = stop_vocabulary()
+  for word in "stop halt whoa still stay wait and not quit".words() { vocabulary.push((word, [])) }
+  gaps = [" ", " ", " ", ", ", "! ", "-", " ? ", " … "]
+  var line = "", named = List<End>()
+  for (word_pick, gap_pick) in picks.first_items(8) {
+    (word, ends) = vocabulary[word_pick % vocabulary.size]
+    line += "{word}{gaps[gap_pick % gaps.size]}"
+    named += ends
+    for stop in ["STOP", "Halt!", "whoa", "still"] {
+      :act(command) = understand("{line}{stop}", occupied) else continue
+      if stop != "still" { expect command is :tell_head(:still) | :tell_rear(:still) }
+      if command == :tell_head(:still) { expect not named.has(:rear) }
+      if command == :tell_rear(:still) { expect not named.has(:head) }
+    }
+  }
+}
+
+test "a line that's doubtful for another reason isn't rescued by \"stop\"" {
+  occupied = each(End.all)
+  for line in ["wait, stop both", "don't stop", "stop?", "stop nodding? trot", "no, stop"] {
+    expect understand(line, occupied) == :unclear(:unknown)
+  }
+
+  expect understand("go and stop", occupied) == :unclear(:several)
+  expect understand("quit, stop both", occupied) == :unclear(:leaving)
+}
+
+test "the words that name an end in an order to stop mean nothing in other lines" {
+  word = each("steering", "hind", "walking", "galloping", "running", "both")
+  other = each("the", "nod", "kick", "sit still", "wriggle", "take", "help", "prompt")
+  occupied = each(End.all)
+  expect understand("{word} {other}", occupied) == understand(other, occupied)
+}
