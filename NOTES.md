@@ -33,6 +33,7 @@ Each holds in all sixteen scripts.
 11. Asking for a prompt never changes the night. With the answers to my prompts left out, it reads
     exactly as if I had never asked.
 12. A prompt never tells me to do something that my script doesn't want for that cue.
+13. An order to stop never starts anything. If it names an end, it never stops the other.
 
 ## Other rules that a player would notice
 
@@ -90,8 +91,14 @@ Each holds in all sixteen scripts.
   only stops, and `won't kick` kicks.
 - "Don't" and "never" get a line refused, as "not" does. So does a first order of "no", "still" or
   "wait" with a different one after it, as in `no kicking` or `wait, stop`.
-- `stop` is for the end that you're in, unless the line names the other or one of its actions, as
-  `rear, stop` and `stop dancing` do. `stop the head, trot` names both, and is refused.
+- A line is an order to stop if it has "stop", "halt" or "whoa" anywhere, unless it's refused for
+  another reason. "Stand", "still" and "stay" make one too, if no known word but an end's name comes
+  before them, or if the line would otherwise be a wriggle or no action. So `sit still` sits.
+  - It's for the end that it names, by name or by an action, as `rear, stop` and `stop dancing` do. If
+    it names neither, it's for the end that you're in.
+  - In these lines only, "steer" and "steering" also name the head, and "hind", "walking", "galloping"
+    and "running" the rear.
+  - If it names both ends, as `stop the head, trot` does, or has the word "both", it's refused.
 - Beside "take", stopping, waiting, wriggling and naming an end all count as actions, so `take a step
   back` is `back`. `help`, `exit` and a bare "go" or "turn" don't, so `go take the key` bites.
 - A line is refused if a known word in it touches "?" or a mark outside ASCII, as in `nod?`, `take a

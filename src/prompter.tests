@@ -191,11 +191,13 @@ test "the prompter's own words get an action that they name, or are refused" {
   words = directions(each(Cue.all), each(Version.all))
   occupied = each(End.all)
   orders = read_advice(words).orders
-  expect understand("PROMPTER: {words}", occupied) is :act(order) and orders.has(order)
-
-  // A piece with no word in capitals, such as "In the rear", asks for no action.
-  for piece in words.split_in(ascii_set(".")) + words.split_in(ascii_set(".,")) {
-    if piece.words().any(word => word == word.upper_ascii()) {
+  speech = "PROMPTER: {words}"
+  for piece in words.split_in(ascii_set(".")) + words.split_in(ascii_set(".,")) + [speech[..]] {
+    // A piece with no word in capitals, such as "In the rear", asks for no action.
+    if not piece.words().any(word => word == word.upper_ascii()) { continue }
+    if piece.contains("STOP both ends") {
+      expect understand(piece, occupied) == :unclear(:several)
+    } else {
       expect understand(piece, occupied) is :act(command) and orders.has(command)
     }
   }

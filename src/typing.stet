@@ -63,24 +63,49 @@ pub fn understand(line: Str, occupied: End) -> Request {
   if words == [:quit] and bare_words.size == 1 { return :quit }
   if words == [:quit] or bare_words.has("quit") { return :unclear(:leaving) }
 
+  request = pick_action(words, occupied)
+  :act(command) = request else return request
+
+  // These three words outrank any other action. "Still" doesn't, since "sit still" means sit.
+  is_stop =
+    command == stop_order(occupied) or bare_words.any(word => word is "stop" | "halt" | "whoa")
+  if is_stop { aim_stop(bare_words, occupied) } else { request }
+}
+
+// Any stop is given as one for this end. It's for `aim_stop` to say which end is meant.
+fn pick_action(words: [Word], occupied: End) -> Request {
+  if words.first_where(word => word is not :toward(_)) == :stop {
+    return :act(stop_order(occupied))
+  }
+
   commands = words.filter_map(word => if word is :command(command) { command } else { none })
   destination = words.filter_map(word => if word is :toward(end) { end } else { none }).first()
 
   // "Trot left" names something for each end, and the actor does the part that's within reach.
   chosen = commands.first_where(command => end_for(command) == occupied) else commands.first()
-  if words.first_where(word => word is not :toward(_)) == :stop {
-    // "Stop dancing" and "rear, stop" are meant for the rear, even when they're typed in the head.
-    implied = if chosen is some(command) { end_for(command) } else { none }
-    named: End? = if words.has(:toward(occupied)) { occupied } else { destination }
-    if implied is not none and named is not none and implied != named { return :unclear(:several) }
-    return :act(stop_order(implied else named else occupied))
-  }
-
   if chosen is some(command) and command != :wriggle { return :act(command) }
   if words.has(:stop) { return :act(stop_order(occupied)) }
   if destination == occupied { return :unclear(:already_here) }
   if chosen is not none or destination is not none { return :act(:wriggle) }
   :unclear(if words.has(:somewhere) { :which_way } else { :unknown })
+}
+
+// "Stop dancing" and "rear, stop" are meant for the rear, even when they're typed in the head.
+fn aim_stop(words: [Str], occupied: End) -> Request {
+  names_this = words.any(word => end_named_in_stop(word) == occupied)
+  names_other = words.any(word => end_named_in_stop(word) == occupied.other())
+  if words.has("both") or (names_this and names_other) { return :unclear(:several) }
+  :act(stop_order(if names_other { occupied.other() } else { occupied }))
+}
+
+fn end_named_in_stop(word: Str) -> End? {
+  if word is "steer" | "steering" { return :head }
+  if word is "hind" | "walking" | "galloping" | "running" { return :rear }
+  match meaning(word) {
+    some(:toward(end)) => end
+    some(:command(command)) if word != "take" => end_for(command)
+    else => none
+  }
 }
 
 // Returns none if `separators` leaves a mark on a known word, as in "kick?" or "don’t". Such a word
