@@ -460,3 +460,10 @@ test "the head isn't stopped by an order for the hind legs" {
 
   expect game.reply_to("stop steering") == "You face the front and keep still."
 }
+
+test "the bow's prompt stops the polka first, and so keeps a night flawless" {
+  var game = started()
+  _ = game.type_in("{to_moonrise},{scene_five}, wait, dance")
+  expect game.reply_to("prompt") == "PROMPTER: In the rear, STOP. In the head, BOW."
+  expect game.type_in("stop, wriggle, bow").contains("Every cue, and nothing broken")
+}
