@@ -202,3 +202,27 @@ test "the prompter's own words get an action that they name, or are refused" {
     }
   }
 }
+
+test "however the polka ends, the rear can follow the next prompt to a bow with no new mishap" {
+  set_time_limit(120s)
+  var endings = 0
+  tour.visit_every_position(stop => {
+    if stop.turn.cue != :polka or stop.show.cue != :bow or stop.show.horse.occupied != :rear {
+      return
+    }
+
+    endings += 1
+    var game = stop.game, show = stop.show
+    for order in read_advice(game.answer("prompt")[0].trim_prefix("PROMPTER: ")).orders {
+      if (order is :tell_head(_)) != (show.horse.occupied == :head) { _ = show.play(:wriggle) }
+
+      // A head that was left bowing has met the cue by now.
+      if show.cue is not none { _ = show.play(order) }
+    }
+
+    expect show.cue is none and show.outcomes.last()?.is_managed == true
+    expect show.accidents[stop.show.accidents.size..] == []
+  })
+
+  expect endings > 0
+}
