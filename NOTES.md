@@ -34,6 +34,8 @@ Each holds in all sixteen scripts.
     exactly as if I had never asked.
 12. A prompt never tells me to do something that my script doesn't want for that cue.
 13. An order to stop never starts anything. If it names an end, it never stops the other.
+14. If I'm in the rear when the polka ends, following the bow's prompt at once meets the cue with no
+    new mishap.
 
 ## Other rules that a player would notice
 

@@ -20,7 +20,7 @@ pub table directions(cue: Cue, version: Version) -> Str {
   :tunnel   | _       => "Get to the trapdoor. In the rear, SIT."
   :speech   | _       => "Get to Posy. STOP both ends."
   :polka    | _       => "In the rear, DANCE."
-  :bow      | _       => "In the head, BOW."
+  :bow      | _       => "In the rear, STOP. In the head, BOW."
 }
 
 // The prompter is a voice like any other, so only the rear hears the prompt.

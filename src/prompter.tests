@@ -43,7 +43,7 @@ test "the prompter goes on to the next cue when the cast covers for one" {
     "Get to the trapdoor. In the rear, SIT.",
     "Get to Posy. STOP both ends.",
     "In the rear, DANCE.",
-    "In the head, BOW.",
+    "In the rear, STOP. In the head, BOW.",
   ]
 }
 
@@ -64,7 +64,7 @@ test "in script 16 the prompter gives each second version" {
     "Get to the trapdoor. In the rear, SIT.",
     "Get to Posy. STOP both ends.",
     "In the rear, DANCE.",
-    "In the head, BOW.",
+    "In the rear, STOP. In the head, BOW.",
   ]
 }
 
@@ -81,7 +81,7 @@ test "a cue with one version is prompted before it's given, and the night can st
     w, left, bite, right, wait, wait, stop, w, kick, trot, w, left, wait, stop, w, sit, trot, w, left,
     wait, stop, w, stop, wait, wait, wait, dance, prompt, stop, prompt, w
     """
-  expect prompts_in(1, night) == ["In the head, BOW.", "In the head, BOW."]
+  expect prompts_in(1, night) == List.filled(2, "In the rear, STOP. In the head, BOW.")
 
   var game = started(1)
   for line in night.split(',') { _ = game.answer(line) }
@@ -162,7 +162,12 @@ fn expect_good_advice(advice: Advice, show: Performance) {
   } else if cue != :speech {
     for order in advice.orders {
       others = advice.orders.filter(other => other != order)
-      expect not cue.is_met(version, posed(others, horse.mark), spot)
+      if cue == :bow and order == :tell_rear(:still) {
+        after_polka = posed([Command.tell_rear(:dance)] + others, horse.mark)
+        expect mishaps.tangle(after_polka.head, after_polka.rear) is not none
+      } else {
+        expect not cue.is_met(version, posed(others, horse.mark), spot)
+      }
     }
   }
 }
@@ -195,8 +200,11 @@ test "the prompter's own words get an action that they name, or are refused" {
   for piece in words.split_in(ascii_set(".")) + words.split_in(ascii_set(".,")) + [speech[..]] {
     // A piece with no word in capitals, such as "In the rear", asks for no action.
     if not piece.words().any(word => word == word.upper_ascii()) { continue }
-    if piece.contains("STOP both ends") {
+    if piece.contains("STOP both ends") or piece.contains("STOP. In the head") {
       expect understand(piece, occupied) == :unclear(:several)
+    } else if piece.trim() == "STOP" and occupied == :head {
+      // Without its "In the rear", it names neither end.
+      expect understand(piece, occupied) == :act(:tell_head(:still))
     } else {
       expect understand(piece, occupied) is :act(command) and orders.has(command)
     }
