@@ -467,3 +467,15 @@ test "the bow's prompt stops the polka first, and so keeps a night flawless" {
   expect game.reply_to("prompt") == "PROMPTER: In the rear, STOP. In the head, BOW."
   expect game.type_in("stop, wriggle, bow").contains("Every cue, and nothing broken")
 }
+
+test "a prompt that's held back says to wait, which brings the cue" {
+  var game = started()
+  _ = game.type_in("w, right, w, trot, wait")
+  for _ in 0..2 {
+    expect game.reply_to("prompt")
+      == "PROMPTER: Your cue is coming. WAIT for it. Ask me again once it's been given."
+  }
+
+  _ = game.answer("wait")
+  expect game.reply_to("prompt") == "PROMPTER: In the head, NOD."
+}
