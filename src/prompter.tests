@@ -234,3 +234,24 @@ test "however the polka ends, the rear can follow the next prompt to a bow with 
 
   expect endings > 0
 }
+
+test "a player who's given no directions is told what to type to get them" {
+  set_time_limit(120s)
+  tour.visit_every_position(stop => {
+    var game = stop.game, show = stop.show, beats = 0
+    while show.cue is some(cue) {
+      said = game.answer("prompt")[0].replace("PROMPTER: ", "")
+      if said == directions(cue, cue.version_in(show.script_number)) { return }
+
+      line = said.words().filter(word => word == word.upper_ascii()).join(" ")
+      expect not line.is_empty()
+      :act(command) = understand(line, show.horse.occupied) else panic("that isn't an order")
+      _ = game.answer(line)
+      _ = show.play(command)
+
+      // It takes one beat to get to the rear, and one for a cue to be given.
+      beats += 1
+      expect beats <= if stop.show.horse.occupied == :head { 2 } else { 1 }
+    }
+  })
+}
