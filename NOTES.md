@@ -2,14 +2,7 @@
 
 ## Open questions about the spec
 
-The ticket for prompts wants one "at any point in the play", which clashes with two rules that it
-doesn't name. The rules were kept.
-
-- Should a prompt reach the head? The prompter is a voice, and the head hears nothing (rule 2), and
-  may learn a version only by going back to listen (rule 9). For now the head is told to wriggle back.
-- Should a prompt name a cue's version before the cue is given? Rule 9 says that nothing may. For now,
-  between the end of one cue and the giving of the next, the prompter holds back the four cues that
-  have two versions.
+None.
 
 ## Rules that must always hold
 
@@ -63,8 +56,8 @@ Each holds in all sixteen scripts.
   for, as the script has it, whatever the horse is already doing. It never says where the key or Posy
   is. The couple don't bring prompts up, and a night with them can be flawless.
   - In the head there's no prompt, only a line that says to wriggle back.
-  - If the cue has two versions and hasn't been given yet, the prompter says only to ask again once
-    it has. The other six are prompted even then.
+  - If the cue has two versions and hasn't been given yet, the prompter says only to wait, and to
+    ask again once it has. The other six are prompted even then.
 - A scene can be managed if each of its cues can be met in time. A horse that's already heading for
   the scenery may still hit it.
 - After each cue ends there's one free beat, in which the next is given. It can't be met, or answered

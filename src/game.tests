@@ -405,7 +405,7 @@ test "the prompter holds back a cue with two versions until it's given" {
   var game = started(script_number)
   _ = game.type_in("wriggle, right, wriggle, trot, wait")
   expect game.answer("prompt")[0]
-    == "PROMPTER: Your cue is coming. Ask me again once it's been given."
+    == "PROMPTER: Your cue is coming. WAIT for it. Ask me again once it's been given."
   _ = game.answer("stop")
   expect game.answer("prompt")[0] == "PROMPTER: In the head, {reply}."
 }

@@ -4,7 +4,7 @@ import ./performance { Performance }
 import ./senses { Notice, felt, heard }
 
 const muffled = "No prompt can reach you through the padding. WRIGGLE back first."
-const too_soon = "Your cue is coming. Ask me again once it's been given."
+const too_soon = "Your cue is coming. WAIT for it. Ask me again once it's been given."
 
 pub table directions(cue: Cue, version: Version) -> Str {
   :entrance | _       => "Get to the trapdoor. In the rear, TROT. In the head, steer RIGHT."
