@@ -479,3 +479,18 @@ test "a prompt that's held back says to wait, which brings the cue" {
   _ = game.answer("wait")
   expect game.reply_to("prompt") == "PROMPTER: In the head, NOD."
 }
+
+test "a line that says not to kick doesn't kick" {
+  var game = started()
+  line = each("can't kick", "won't kick", "won’t kick", "donʼt kick", "I cannot kick")
+  expect game.answer(line) == ["{not_known}"] and game == started()
+  expect game.answer("I can't remember, prompt") == game.answer("prompt")
+}
+
+test "a line that says to stay sitting doesn't stand up" {
+  var game = started()
+  _ = game.answer("sit")
+  expect game.answer("stay sitting") == ["{not_known}"]
+  expect game.type_in("wait").contains("[REAR, sitting]")
+  expect game.reply_to(each("stay", "stay still")) == hooves_down
+}
