@@ -387,3 +387,47 @@ test "the words that name an end in an order to stop mean nothing in other lines
   occupied = each(End.all)
   expect understand("{word} {other}", occupied) == understand(other, occupied)
 }
+
+// Returns the ways to say "not" that only matter in a line that would cost a beat.
+fn denials() -> List<Text> {
+  var words: List<Text> = ["cannot", "cant", "wont", "donʼt"]
+  for stem in "ca wo sha must should could did does is ai".words() {
+    for apostrophe in "'’´ʼ".chars { words.push("{stem}n{apostrophe}t") }
+  }
+
+  words
+}
+
+test "a denial refuses just the lines that would cost a beat" {
+  denial = each(denials())
+  written = each("{denial}", denial.upper_ascii(), "“{denial}?”", "'{denial}'", "ʼ{denial}ʼ")
+  occupied = each(End.all)
+  singles = "{action_words} {company} take prompt"
+  for rest in singles.words().list() + ["go stop kicking", "stop both", "take a bow"] {
+    undenied = understand("rhubarb {rest}", occupied)
+    wanted: Request = if undenied is :act(_) { :unclear(:unknown) } else { undenied }
+    for line in ["{written} {rest}", "{rest}, I {written}"] {
+      expect (line, understand(line, occupied)) == (line, wanted)
+    }
+  }
+}
+
+test "a word that only looks like a denial is skipped" {
+  word = each("canter", "scant", "wonton", "can t", "want", "it's", "Iʼll", "'tis", "rock'n'twist")
+  expect understand("{word} kick", each(End.all)) == :act(:tell_rear(:kick))
+}
+
+test "\"stay\" is read as \"still\" is, beside any action" {
+  occupied = each(End.all)
+  for action in action_words.words() {
+    for line in [
+      "stay {action}",
+      "{action} stay",
+      "go take stay, {action}",
+      "stay still {action}",
+    ] {
+      expect (line, understand(line, occupied))
+        == (line, understand(line.replace("stay", "still"), occupied))
+    }
+  }
+}
