@@ -82,10 +82,13 @@ Each holds in all sixteen scripts.
 - A line means the same in every script. "Conduct" is a swish, so `conduct the hornpipe` swishes,
   though `hornpipe` by itself dances.
 - A line isn't refused just because a known word in it might not be an order, and a wrong guess costs
-  a beat. In the rear, `stand right beside her` is taken as meant for the head, `stop trotting, sit`
-  only stops, and `won't kick` kicks.
-- "Don't" and "never" get a line refused, as "not" does. So does a first order of "no", "still" or
-  "wait" with a different one after it, as in `no kicking` or `wait, stop`.
+  a beat. In the rear, `stand right beside her` is taken as meant for the head, and `stop trotting, sit`
+  only stops.
+- "Don't" and "never" get a line refused, as "not" does. So does a first order of "no", "still", "stay"
+  or "wait" with a different one after it, as in `no kicking`, `stay sitting` or `wait, stop`. With
+  "stay", any other refusal comes first, so `stay and sit` gets "One thing at a time".
+- A line that would cost a beat is refused if it has "cannot", "cant", "wont" or a word that ends in
+  "n't", with ', ’, ´ or ʼ. So `I can't remember, prompt` gets its prompt.
 - A line is an order to stop if it has "stop", "halt" or "whoa" anywhere, unless it's refused for
   another reason. "Stand", "still" and "stay" make one too, if no known word but an end's name comes
   before them, or if the line would otherwise be a wriggle or no action. So `sit still` sits.

@@ -52,7 +52,11 @@ pub fn understand(line: Str, occupied: End) -> Request {
   letters = letters_only(lower)
   bare_words = letters.words().list()
   words = known_words(lower, bare_words) else return :unclear(:unknown)
-  if words.has(:negation) or opens_with_aside(bare_words) { return :unclear(:unknown) }
+
+  // "No", "still", "wait" and "stay" are orders, but ahead of a different one they may be only
+  // English, as in "no kicking", "there is still time to sit" or "stay sitting".
+  opener = first_of_differing_orders(bare_words)
+  if words.has(:negation) or opener is some("no" | "still" | "wait") { return :unclear(:unknown) }
   if words.has(:joiner) { return :unclear(:several) }
   if words == [:help] { return :help }
 
@@ -63,6 +67,17 @@ pub fn understand(line: Str, occupied: End) -> Request {
   if words == [:quit] and bare_words.size == 1 { return :quit }
   if words == [:quit] or bare_words.has("quit") { return :unclear(:leaving) }
 
+  request = read_order(words, bare_words, occupied)
+
+  // These come last, so that "I can't remember, prompt" is answered, and other refusals are kept.
+  if request is :act(_) and (opener is some("stay") or has_denial(lower, letters)) {
+    return :unclear(:unknown)
+  }
+
+  request
+}
+
+fn read_order(words: [Word], bare_words: [Str], occupied: End) -> Request {
   request = pick_action(words, occupied)
   :act(command) = request else return request
 
@@ -128,12 +143,28 @@ fn is_heeded(word: Str, skips_take: Bool) -> Bool {
   meaning(word) is not none and not (skips_take and word == "take")
 }
 
-// "No", "still" and "wait" are orders, but ahead of a different one they may be only English, as in
-// "no kicking" or "there is still time to sit".
-fn opens_with_aside(bare_words: [Str]) -> Bool {
+// Returns the line's first order, if a different one comes after it.
+fn first_of_differing_orders(bare_words: [Str]) -> Str? {
   orders = bare_words.filter(word => word != "take" and meaning(word) is some(:command(_) | :stop))
-  first = orders.first() else return false
-  first is "no" | "still" | "wait" and orders.any(word => meaning(word) != meaning(first))
+  first = try orders.first()
+  if orders.any(word => meaning(word) != meaning(first)) { first } else { none }
+}
+
+// `letters` is the line's `letters_only`.
+fn has_denial(line: Str, letters: Str) -> Bool {
+  letters.replace("ʼ", " ").words().any(word => word is "cannot" | "cant" | "wont")
+    or ["n't", "n’t", "n´t", "nʼt"].any(ending => has_word_ending(line, ending))
+}
+
+fn has_word_ending(line: Str, ending: Str) -> Bool {
+  var rest = line
+  while rest.cut_text(ending).1 is some(after) {
+    (next, _) = after.decode_char(0) else return true
+    if next == 'ʼ' or not unicode.is_letter(next) { return true }
+    rest = after
+  }
+
+  false
 }
 
 // Puts a space in place of everything that isn't a letter.

@@ -242,7 +242,9 @@ test "telling one end to stop never starts anything, or stops the other" {
     for stop in "stop stand stay halt whoa".words() {
       for act in acts + [""] {
         for line in ["{name} {stop} {act}", "{stop} {name} {act}", "{stop} {act} {name}"] {
-          expect (line, understand(line, occupied)) == (line, :act(stopped))
+          is_doubtful = stop == "stay" and act is not "still" | ""
+          wanted: Request = if is_doubtful { :unclear(:unknown) } else { :act(stopped) }
+          expect (line, understand(line, occupied)) == (line, wanted)
         }
       }
 
@@ -431,3 +433,6 @@ test "\"stay\" is read as \"still\" is, beside any action" {
     }
   }
 }
+
+expect understand("stay and sit", :rear) == :unclear(:several)
+expect understand("quit, stay sitting", :rear) == :unclear(:leaving)
