@@ -494,3 +494,10 @@ test "a line that says to stay sitting doesn't stand up" {
   expect game.type_in("wait").contains("[REAR, sitting]")
   expect game.reply_to(each("stay", "stay still")) == hooves_down
 }
+
+test "a question mark doesn't turn a call for a prompt into help" {
+  var game = started()
+  line = each("prompt...?", "prompt!?", "\"prompt\"?", "prompt ?")
+  expect game.answer(line) == game.answer("prompt")
+  expect game.answer(each("help prompt", "?")) == game.answer("help")
+}
