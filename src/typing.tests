@@ -436,3 +436,22 @@ test "\"stay\" is read as \"still\" is, beside any action" {
 
 expect understand("stay and sit", :rear) == :unclear(:several)
 expect understand("quit, stay sitting", :rear) == :unclear(:leaving)
+
+test "no punctuation around its words spoils a call for a prompt" (gaps: [List<u8>; 3]) {
+  punctuation = "{marks}´ʼ ????".char_list()
+  runs = gaps.map(picks => picks.map(pick => "{punctuation[pick % punctuation.size]}").join(""))
+  (first, second) = each(("prompt", ""), ("Prompt", "please"), ("a", "PROMPT"), ("can't", "prompt"))
+  line = "{runs[0]}{first}{runs[1]} {second}{runs[2]}"
+  expect (line, understand(line, each(End.all))) == (line, :prompt)
+}
+
+test "\"prompt\" calls for one with any two marks, on either side" {
+  punctuation = "{marks}´ʼ ".char_list()
+  for one in punctuation {
+    for other in punctuation {
+      for line in ["{one}{other}prompt", "{one}prompt{other}", "prompt{one}{other}"] {
+        expect (line, understand(line, :rear)) == (line, :prompt)
+      }
+    }
+  }
+}
