@@ -29,6 +29,7 @@ Each holds in all sixteen scripts.
 13. An order to stop never starts anything. If it names an end, it never stops the other.
 14. If I'm in the rear when the polka ends, following the bow's prompt at once meets the cue with no
     new mishap.
+15. No punctuation around its words keeps a call for a prompt from being one.
 
 ## Other rules that a player would notice
 
@@ -50,8 +51,8 @@ Each holds in all sixteen scripts.
 - `help`, a prompt, and a line that the game can't make out, cost nothing. Everything else costs a
   beat, even looking, wriggling, or giving an order that only the other end could take.
 - A line calls for a prompt if it has the word "prompt", with any punctuation, and no other word that
-  the game knows. Beside a known word it's skipped, so `take a prompt` bites, and `prompt ?` is `help`,
-  since a "?" by itself is a known word.
+  the game knows. Beside a known word it's skipped, so `take a prompt` bites, and `help prompt` is
+  `help`. A "?" isn't a word here, so `prompt ?` gets the prompt.
 - A prompt is one paragraph and the bearings. It gives the first cue that hasn't been met or covered
   for, as the script has it, whatever the horse is already doing. It never says where the key or Posy
   is. The couple don't bring prompts up, and a night with them can be flawless.

@@ -51,6 +51,15 @@ pub fn understand(line: Str, occupied: End) -> Request {
   lower = line.lower_ascii()
   letters = letters_only(lower)
   bare_words = letters.words().list()
+
+  // Unicode counts this apostrophe as a letter, so it can hide a word from `bare_words`.
+  unquoted = letters.replace("ʼ", " ")
+
+  // "Prompt" has no `meaning`, so beside a known word it's skipped like any stray one.
+  if bare_words.all(word => meaning(word) is none) and unquoted.words().has("prompt") {
+    return :prompt
+  }
+
   words = known_words(lower, bare_words) else return :unclear(:unknown)
 
   // "No", "still", "wait" and "stay" are orders, but ahead of a different one they may be only
@@ -60,9 +69,6 @@ pub fn understand(line: Str, occupied: End) -> Request {
   if words.has(:joiner) { return :unclear(:several) }
   if words == [:help] { return :help }
 
-  // "Prompt" has no `meaning`, so beside a known word it's skipped like any stray one.
-  if words.is_empty() and bare_words.has("prompt") { return :prompt }
-
   // Leaving can't be undone, and "quit fidgeting" doesn't mean it.
   if words == [:quit] and bare_words.size == 1 { return :quit }
   if words == [:quit] or bare_words.has("quit") { return :unclear(:leaving) }
@@ -70,7 +76,7 @@ pub fn understand(line: Str, occupied: End) -> Request {
   request = read_order(words, bare_words, occupied)
 
   // These come last, so that "I can't remember, prompt" is answered, and other refusals are kept.
-  if request is :act(_) and (opener is some("stay") or has_denial(lower, letters)) {
+  if request is :act(_) and (opener is some("stay") or has_denial(lower, unquoted)) {
     return :unclear(:unknown)
   }
 
@@ -150,9 +156,8 @@ fn first_of_differing_orders(bare_words: [Str]) -> Str? {
   if orders.any(word => meaning(word) != meaning(first)) { first } else { none }
 }
 
-// `letters` is the line's `letters_only`.
-fn has_denial(line: Str, letters: Str) -> Bool {
-  letters.replace("ʼ", " ").words().any(word => word is "cannot" | "cant" | "wont")
+fn has_denial(line: Str, unquoted: Str) -> Bool {
+  unquoted.words().any(word => word is "cannot" | "cant" | "wont")
     or ["n't", "n’t", "n´t", "nʼt"].any(ending => has_word_ending(line, ending))
 }
 

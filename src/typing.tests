@@ -300,7 +300,7 @@ test "a longer word isn't \"prompt\"" {
 
 test "beside a word that the game knows, \"prompt\" is skipped" {
   occupied = each(End.all)
-  for word in "{action_words} {company} take exit then never don’t steer ?".words() {
+  for word in "{action_words} {company} take exit then never don’t steer".words() {
     if word == "the" { continue }
     for line in ["prompt {word}", "{word}, prompt!", "prompt? {word}"] {
       stray = line.replace("prompt", "rhubarb")
