@@ -455,3 +455,17 @@ test "\"prompt\" calls for one with any two marks, on either side" {
     }
   }
 }
+
+test "no mark hides an order to stop, or the end that it names" {
+  mark = each("{marks}´ʼ".char_list())
+  for name in rear_words.words() {
+    for line in [
+      "stop the {name}{mark}s legs",
+      "{name}, {mark}stop{mark}",
+      "stop {mark}{name}{mark}",
+    ] {
+      request = understand(line, :head)
+      if request is not :unclear(_) { expect (line, request) == (line, :act(:tell_rear(:still))) }
+    }
+  }
+}
