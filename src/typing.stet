@@ -73,7 +73,7 @@ pub fn understand(line: Str, occupied: End) -> Request {
   if words == [:quit] and bare_words.size == 1 { return :quit }
   if words == [:quit] or bare_words.has("quit") { return :unclear(:leaving) }
 
-  request = read_order(words, bare_words, occupied)
+  request = read_order(words, unquoted.words().list(), occupied)
 
   // These come last, so that "I can't remember, prompt" is answered, and other refusals are kept.
   if request is :act(_) and (opener is some("stay") or has_denial(lower, unquoted)) {
@@ -83,14 +83,14 @@ pub fn understand(line: Str, occupied: End) -> Request {
   request
 }
 
-fn read_order(words: [Word], bare_words: [Str], occupied: End) -> Request {
+fn read_order(words: [Word], all_words: [Str], occupied: End) -> Request {
   request = pick_action(words, occupied)
   :act(command) = request else return request
 
   // These three words outrank any other action. "Still" doesn't, since "sit still" means sit.
   is_stop =
-    command == stop_order(occupied) or bare_words.any(word => word is "stop" | "halt" | "whoa")
-  if is_stop { aim_stop(bare_words, occupied) } else { request }
+    command == stop_order(occupied) or all_words.any(word => word is "stop" | "halt" | "whoa")
+  if is_stop { aim_stop(all_words, occupied) } else { request }
 }
 
 // Any stop is given as one for this end. It's for `aim_stop` to say which end is meant.
