@@ -83,13 +83,27 @@ pub fn understand(line: Str, occupied: End) -> Request {
   request
 }
 
+// `all_words` also has those with no `meaning`, since some of them can name an end to stop.
 fn read_order(words: [Word], all_words: [Str], occupied: End) -> Request {
+  // An order to stop never starts anything. If it names an end, it never stops the other.
+  claim if all_words.has("stop") or all_words.has("halt") or all_words.has("whoa") {
+    result is :act(:tell_head(:still) | :tell_rear(:still)) | :unclear(_)
+  }
+
+  claim every word in all_words {
+    match end_named_in_stop(word) {
+      some(:head) => result != :act(:tell_rear(:still))
+      some(:rear) => result != :act(:tell_head(:still))
+      none => true
+    }
+  }
+
   request = pick_action(words, occupied)
   :act(command) = request else return request
 
   // These three words outrank any other action. "Still" doesn't, since "sit still" means sit.
-  is_stop =
-    command == stop_order(occupied) or all_words.any(word => word is "stop" | "halt" | "whoa")
+  is_stop = command is :tell_head(:still) | :tell_rear(:still)
+    or all_words.any(word => word is "stop" | "halt" | "whoa")
   if is_stop { aim_stop(all_words, occupied) } else { request }
 }
 
