@@ -73,10 +73,11 @@ pub fn understand(line: Str, occupied: End) -> Request {
   if words == [:quit] and bare_words.size == 1 { return :quit }
   if words == [:quit] or bare_words.has("quit") { return :unclear(:leaving) }
 
-  request = read_order(words, unquoted.words().list(), occupied)
+  all_words = unquoted.words().list()
+  request = read_order(words, all_words, occupied)
 
   // These come last, so that "I can't remember, prompt" is answered, and other refusals are kept.
-  if request is :act(_) and (opener is some("stay") or has_denial(lower, unquoted)) {
+  if request is :act(_) and (opener is some("stay") or has_denial(lower, all_words)) {
     return :unclear(:unknown)
   }
 
@@ -127,10 +128,9 @@ fn pick_action(words: [Word], occupied: End) -> Request {
 
 // "Stop dancing" and "rear, stop" are meant for the rear, even when they're typed in the head.
 fn aim_stop(words: [Str], occupied: End) -> Request {
-  names_this = words.any(word => end_named_in_stop(word) == occupied)
-  names_other = words.any(word => end_named_in_stop(word) == occupied.other())
-  if words.has("both") or (names_this and names_other) { return :unclear(:several) }
-  :act(stop_order(if names_other { occupied.other() } else { occupied }))
+  named = words.filter_map(word => end_named_in_stop(word))
+  if words.has("both") or (named.has(:head) and named.has(:rear)) { return :unclear(:several) }
+  :act(stop_order(named.first() else occupied))
 }
 
 fn end_named_in_stop(word: Str) -> End? {
@@ -170,8 +170,8 @@ fn first_of_differing_orders(bare_words: [Str]) -> Str? {
   if orders.any(word => meaning(word) != meaning(first)) { first } else { none }
 }
 
-fn has_denial(line: Str, unquoted: Str) -> Bool {
-  unquoted.words().any(word => word is "cannot" | "cant" | "wont")
+fn has_denial(line: Str, words: [Str]) -> Bool {
+  words.any(word => word is "cannot" | "cant" | "wont")
     or ["n't", "n’t", "n´t", "nʼt"].any(ending => has_word_ending(line, ending))
 }
 

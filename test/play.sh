@@ -38,6 +38,12 @@ expect_text "[REAR, trotting]"
 { yes 'prompt' | head -n 2000000 | tr '\n' ' '; echo; } | "$PROGRAM" > out
 [ "$(grep -c '^PROMPTER: Get to the trapdoor' out)" -eq 1 ] || { cat out; exit 1; }
 
+# A stop or a denial still counts at the far end of such a line.
+{ yes 'kick' | head -n 2000000 | tr '\n' ' '; echo stop; } | "$PROGRAM" > out
+expect_text "You go on standing still."
+{ yes "n'ta" | head -n 2000000 | tr '\n' ' '; echo "can't kick"; } | "$PROGRAM" > out
+expect_text "Custard doesn't know that one."
+
 # The real draw reaches every script. By chance it would miss one less than once in 10^15 runs.
 for _ in $(seq 600); do "$PROGRAM" --script any < /dev/null; done | grep '^That was script' > draws
 [ "$(sort -u draws | wc -l)" -eq 16 ] || { echo "the draws were:"; sort draws | uniq -c; exit 1; }
