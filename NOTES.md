@@ -2,7 +2,9 @@
 
 ## Open questions about the spec
 
-None.
+- Should other prompts say what to stop first, as the bow's does? "Get to the trapdoor. In the rear,
+  SIT." is a mishap if the head is still steering, and "In the rear, DANCE." is one if it was left
+  bowing. Their words are the owner's, so for now they stand.
 
 ## Rules that must always hold
 
