@@ -1,11 +1,5 @@
 # Notes
 
-## Open questions about the spec
-
-- Should other prompts say what to stop first, as the bow's does? "Get to the trapdoor. In the rear,
-  SIT." is a mishap if the head is still steering, and "In the rear, DANCE." is one if it was left
-  bowing. Their words are the owner's, so for now they stand.
-
 ## Rules that must always hold
 
 Each holds in all sixteen scripts.
@@ -13,7 +7,8 @@ Each holds in all sixteen scripts.
 1. The end I leave keeps doing what I last told it, until I go back and tell it something else.
 2. I only learn what my end could notice. The head hears nothing. The rear hears every cue, and sees
    only floorboards.
-3. I can manage every scene, however badly the last one went.
+3. I can manage every scene, however badly the last one went: each of its cues can be met in time,
+   though a horse that's already heading for the scenery may still hit it.
 4. Every command moves the play on, and nothing I get wrong stops it short of the curtain.
 5. When the child loses her lines, what helps is a horse that comes and stands quietly beside her.
    Nothing else I do counts, and she is never left stuck.
@@ -35,8 +30,9 @@ Each holds in all sixteen scripts.
 
 ## Other rules that a player would notice
 
-- A script's number is 1 plus the worth of each second version in it. Only the night's last paragraph
-  shows the number, however the night ends. The other six cues are the same in every script.
+### Scripts
+
+- A script's number is 1 plus the worth of each second version in it.
   - Worth 1: the Dame asks whether Custard took the moon. A shake meets it. A nod is a mishap, the
     confession, and there's no denial.
   - Worth 2: the Baron asks whether he'd mind the glue factory. A nod meets it, and a shake is the
@@ -45,63 +41,62 @@ Each holds in all sixteen scripts.
     mishap.
   - Worth 8: the door has a padlock. A bite at the tower meets it. A kick there is the tower mishap,
     except in the free beat.
-- A second version waits as long as its first. The rear hears what's wanted on every beat, in words
-  that work when typed. From the fourth beat a sight may hint, but never at the other version's
-  answer. The closing rhyme and the couple go by the version that was played.
+- In either version, the rear hears what's wanted on every beat, in words that work when typed. From
+  the fourth beat a sight may hint, but never at the other version's answer. The closing rhyme and the
+  couple go by the version that was played.
+- Only the night's last paragraph shows the script's number, however the night ends.
 - The command line is `--script N`, `--script any`, `--help` or nothing. `--help` may also stand
   beside a good `--script`. All else gets exit code 2, even `-h`, `--script=3` or a second `--script`.
-- `help`, a prompt, and a line that the game can't make out, cost nothing. Everything else costs a
-  beat, even looking, wriggling, or giving an order that only the other end could take.
-- A line calls for a prompt if it has the word "prompt", with any punctuation, and no other word that
-  the game knows. Beside a known word it's skipped, so `take a prompt` bites, and `help prompt` is
-  `help`. A "?" isn't a word here, so `prompt ?` gets the prompt.
-- A prompt is one paragraph and the bearings. It gives the first cue that hasn't been met or covered
-  for, as the script has it, whatever the horse is already doing. It never says where the key or Posy
-  is. The couple don't bring prompts up, and a night with them can be flawless.
-  - In the head there's no prompt, only a line that says to wriggle back.
-  - If the cue has two versions and hasn't been given yet, the prompter says only to wait, and to
-    ask again once it has. The other six are prompted even then.
-- A scene can be managed if each of its cues can be met in time. A horse that's already heading for
-  the scenery may still hit it.
+  Nothing is random but the draw for `--script any`.
+
+### The play
+
+- Looking, wriggling, and giving an order that only the other end could take each cost a beat.
 - After each cue ends there's one free beat, in which the next is given. It can't be met, or answered
   wrongly, until the beat after that. What's done only in the free beat misses its cue. If it was the
   answer to the Dame's question, the hornpipe, the polka or the bow, the couple say that it came too
   early.
-- A cue waits between 5 and 12 beats. Then the cast covers for the horse, and the plot goes on as if
-  it had been met. If Posy's wait runs out, Len gives her the line from row three.
+- A cue waits between 5 and 12 beats, whatever its version. Then the cast covers for the horse, and
+  the plot goes on as if it had been met. If Posy's wait runs out, Len gives her the line from row
+  three.
 - An end that was left doing the right thing meets a cue, whichever end the actor is in.
 - Quiet means a head that's still, nuzzling or bowed, and a rear that's still or sitting. Steering
   isn't quiet. Posy's three quiet beats needn't be in a row, and don't use up her wait. Maud says
   that you "didn't do anything at all" only if you pulled up beside her at once, and stayed still.
-- The key is hung, and Posy stands, away from wherever the horse is. Only the head is told where.
-  Nothing is random but the draw for `--script any`.
+- The key is hung, and Posy stands, away from wherever the horse is. Only the head is told where, and
+  no prompt says.
 - Each mishap counts once, and never costs a cue. Wrecked scenery stays wrecked. A last bow taken
   while dancing is both a bow and a mishap.
 - The game never shows the other end's instruction. Three beats after a wriggle it may drop a hint,
   and the rear always hears the head neigh.
+- A prompt is one paragraph and the bearings. It's for the first cue that hasn't been met or covered
+  for. In the head there's only a line that says to wriggle back.
 - `quit`, or the end of the input, goes straight to the couple, who talk about what was played. Of
-  a cue that you walk out of, they bring up only the mishaps. Nothing is saved. `quit` or `exit` has
-  to be the line's only word. Any other line with "quit" in it is refused.
-- A line means the same in every script. "Conduct" is a swish, so `conduct the hornpipe` swishes,
-  though `hornpipe` by itself dances.
-- A line isn't refused just because a known word in it might not be an order, and a wrong guess costs
-  a beat. In the rear, `stand right beside her` is taken as meant for the head, and `stop trotting, sit`
-  only stops.
-- "Don't" and "never" get a line refused, as "not" does. So does a first order of "no", "still", "stay"
-  or "wait" with a different one after it, as in `no kicking`, `stay sitting` or `wait, stop`. With
-  "stay", any other refusal comes first, so `stay and sit` gets "One thing at a time".
-- A line that would cost a beat is refused if it has "cannot", "cant", "wont" or a word that ends in
-  "n't", with ', ’, ´ or ʼ. So `I can't remember, prompt` gets its prompt.
-- A line is an order to stop if it has "stop", "halt" or "whoa" anywhere, unless it's refused for
-  another reason. "Stand", "still" and "stay" make one too, if no known word but an end's name comes
-  before them, or if the line would otherwise be a wriggle or no action. So `sit still` sits.
-  - It's for the end that it names, by name or by an action, as `rear, stop` and `stop dancing` do. If
-    it names neither, it's for the end that you're in.
-  - In these lines only, "steer" and "steering" also name the head, and "hind", "walking", "galloping"
-    and "running" the rear.
-  - If it names both ends, as `stop the head, trot` does, or has the word "both", it's refused.
+  a cue that you walk out of, they bring up only the mishaps. Nothing is saved.
+
+### Reading a line
+
+- A line is refused for the first of these reasons that fits it:
+  1. "Custard doesn't know that one", if it has "not", "don't" or "never"; if a known word in it
+     touches "?" or a mark outside ASCII, as in `nod?` or `take a look…`; or if its first order is
+     "no", "still" or "wait" and a different one follows, as in `no kicking` or `wait, stop`.
+  2. "One thing at a time", if it has "and" or "then".
+  3. "Type QUIT by itself", if it has "quit" and any other word, or "exit" and only unknown ones.
+  4. It gives no order that can be followed: it names no action, says to steer but not which way,
+     says to go to the end that you're in, or says to stop both ends.
+  5. "Custard doesn't know that one", if it would cost a beat but has "cannot", "cant", "wont" or a
+     word that ends in "n't" (with ', ’, ´ or ʼ), or its first order is "stay" and a different one
+     follows, as in `stay sitting`. So `I can't remember, prompt` gets its prompt.
+- A line calls for a prompt if it has the word "prompt" and no other word that the game knows. Beside
+  a known word it's skipped, so `take a prompt` bites, and `help prompt` is `help`. A "?" isn't a word
+  here, so `prompt ?` gets the prompt.
+- "Halt" and "whoa" make an order to stop anywhere in a line, as "stop" does. "Stand", "still" and
+  "stay" make one if no known word but an end's name comes before them, or if the line would otherwise
+  be a wriggle or no action. So `sit still` sits, and `stand right beside her` is a stop for the head.
+  - In these lines only, "steer" and "steering" also name the head, "hind", "walking", "galloping" and
+    "running" the rear, and "both" both ends. `stop the head, trot` names both too.
 - Beside "take", stopping, waiting, wriggling and naming an end all count as actions, so `take a step
   back` is `back`. `help`, `exit` and a bare "go" or "turn" don't, so `go take the key` bites.
-- A line is refused if a known word in it touches "?" or a mark outside ASCII, as in `nod?`, `take a
-  look…` and `don’t kick`. `a bow` and `your bow` work with any punctuation, and with or without
-  "take".
+- `a bow` and `your bow` work with any punctuation, and with or without "take".
+- "Conduct" is a swish in every script, so `conduct the hornpipe` swishes, though `hornpipe` by itself
+  dances.
