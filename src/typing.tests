@@ -469,3 +469,41 @@ test "no mark hides an order to stop, or the end that it names" {
     }
   }
 }
+
+test "a line with two reasons to refuse it gets the first" {
+  (line, doubt) = each(
+    ("don't trot and kick", Doubt.unknown),
+    ("nod? and kick", Doubt.unknown),
+    ("wait and kick", Doubt.unknown),
+    ("never quit", Doubt.unknown),
+    ("can't trot and kick", Doubt.several),
+    ("quit and sit", Doubt.several),
+    ("can't quit", Doubt.leaving),
+    ("can't stop both", Doubt.several),
+    ("can't steer", Doubt.which_way),
+    ("can't go back", Doubt.already_here),
+  )
+  expect understand(line, :rear) == :unclear(doubt)
+}
+
+expect understand("back", :rear) == :unclear(:already_here)
+expect understand("forward", :head) == :unclear(:already_here)
+expect understand("quit fidgeting", :head) == :unclear(:leaving)
+expect understand("exit stage", :head) == :unclear(:leaving)
+expect understand("nod?", :rear) == :unclear(:unknown)
+expect understand("trot, wriggle, right", :rear) == :act(:tell_rear(:trot))
+expect understand("stop the rearʼs legs", :head) == :act(:tell_rear(:still))
+
+test "a question mark asks for help only if it stands alone, and no other word is known" {
+  expect understand(each("what ?", "(?)", "can't ?"), :rear) == :help
+  expect understand(each("what?", "??", "…?", "? ?", "help ?"), :rear) == :unclear(:unknown)
+}
+
+test "U+02BC counts as a letter, except to a prompt, a stop or a \"can't\"" {
+  expect understand(each("ʼkickʼ", "ʼstopʼ", "a bow? ʼ"), :rear) == :unclear(:unknown)
+  expect understand("ʼnotʼ kick", :rear) == :act(:tell_rear(:kick))
+  expect understand("quit ʼ", :rear) == :unclear(:leaving)
+  expect understand("ʼpromptʼ", :rear) == :prompt
+  expect understand("ʼstopʼ kicking", :rear) == :act(:tell_rear(:still))
+  expect understand("ʼcannotʼ kick", :rear) == :unclear(:unknown)
+}
