@@ -1,6 +1,7 @@
 // Works out what the player means by a typed line.
 import unicode
 import ./horse { Command, End }
+import ./typing/vocabulary { Meaning, end_for, end_named_in_stop, meaning }
 
 pub type Request = act(Command) | help | prompt | quit | unclear(Doubt)
 
@@ -10,36 +11,6 @@ pub table Doubt | reply: Str {
   which_way     | "The head steers LEFT or RIGHT, and the rear has to TROT."
   already_here  | "You are in that end already. WRIGGLE takes you to the other."
   leaving       | "STOP stops an end. To give up for the night, type QUIT by itself."
-}
-
-// What one word can mean. `stop` and `toward` depend on which end the actor is in.
-type Word = command(Command) | stop | toward(End) | somewhere | help | quit | joiner | negation
-
-table meaning(word: Str) -> Word? {
-  "left" or "l"                                => :command(:tell_head(:left))
-  "right" or "r"                               => :command(:tell_head(:right))
-  "nod" or "nodding" or "yes"                  => :command(:tell_head(:nod))
-  "shake" or "shaking" or "no" or "refuse"     => :command(:tell_head(:shake))
-  "neigh" or "neighing" or "whinny" or "sing" or "singing" => :command(:tell_head(:neigh))
-  "bite" or "biting" or "take" or "grab" or "eat" => :command(:tell_head(:bite))
-  "nuzzle" or "nuzzling" or "comfort" or "kiss" => :command(:tell_head(:nuzzle))
-  "bow" or "bowing"                            => :command(:tell_head(:bow))
-  "trot" or "trots" or "trotting" or "walk" or "gallop" or "run" => :command(:tell_rear(:trot))
-  "dance" or "dancing" or "hornpipe" or "polka" => :command(:tell_rear(:dance))
-  "kick" or "kicking" or "buck"                => :command(:tell_rear(:kick))
-  "sit" or "sitting"                           => :command(:tell_rear(:sit))
-  "swish" or "swishing" or "wag" or "conduct" or "conducting" => :command(:tell_rear(:swish))
-  "wriggle" or "w" or "wiggle" or "switch" or "swap" => :command(:wriggle)
-  "wait" or "z" or "look" or "listen" or "watch" => :command(:wait)
-  "stop" or "stand" or "still" or "stay" or "halt" or "whoa" => :stop
-  "head" or "front" or "forward" or "forwards" => :toward(:head)
-  "rear" or "back" or "backward" or "backwards" => :toward(:rear)
-  "steer" or "turn" or "go" or "move"          => :somewhere
-  "help" or "?"                                => :help
-  "quit" or "exit"                             => :quit
-  "and" or "then"                              => :joiner
-  "not" or "don" or "dont" or "never"          => :negation
-  else                                         => none
 }
 
 const separators = ascii_set_where(c => c is not 'a'..='z' | '?')
@@ -85,7 +56,7 @@ pub fn understand(line: Str, occupied: End) -> Request {
 }
 
 // `all_words` also has those with no `meaning`, since some of them can name an end to stop.
-fn read_order(words: [Word], all_words: [Str], occupied: End) -> Request {
+fn read_order(words: [Meaning], all_words: [Str], occupied: End) -> Request {
   // An order to stop never starts anything. If it names an end, it never stops the other.
   claim if all_words.has("stop") or all_words.has("halt") or all_words.has("whoa") {
     result is :act(:tell_head(:still) | :tell_rear(:still)) | :unclear(_)
@@ -99,28 +70,29 @@ fn read_order(words: [Word], all_words: [Str], occupied: End) -> Request {
     }
   }
 
-  request = pick_action(words, occupied)
-  :act(command) = request else return request
-
-  // These three words outrank any other action. "Still" doesn't, since "sit still" means sit.
-  is_stop = command is :tell_head(:still) | :tell_rear(:still)
-    or all_words.any(word => word is "stop" | "halt" | "whoa")
-  if is_stop { aim_stop(all_words, occupied) } else { request }
+  otherwise = pick_action(words, occupied)
+  if is_stop(words, all_words, otherwise) { aim_stop(all_words, occupied) } else { otherwise }
 }
 
-// Any stop is given as one for this end. It's for `aim_stop` to say which end is meant.
-fn pick_action(words: [Word], occupied: End) -> Request {
-  if words.first_where(word => word is not :toward(_)) == :stop {
-    return :act(stop_order(occupied))
+// `otherwise` is what the line means if it isn't an order to stop.
+fn is_stop(words: [Meaning], all_words: [Str], otherwise: Request) -> Bool {
+  // These three words outrank any other action. "Still" doesn't, since "sit still" means sit.
+  if otherwise is :act(_) and all_words.any(word => word is "stop" | "halt" | "whoa") {
+    return true
   }
 
+  if otherwise is :act(:wriggle) | :unclear(_) { return words.has(:stop) }
+  words.first_where(word => word is not :toward(_)) == :stop
+}
+
+// Reads the line as if it had no word for stopping.
+fn pick_action(words: [Meaning], occupied: End) -> Request {
   commands = words.filter_map(word => if word is :command(command) { command } else { none })
   destination = words.filter_map(word => if word is :toward(end) { end } else { none }).first()
 
   // "Trot left" names something for each end, and the actor does the part that's within reach.
   chosen = commands.first_where(command => end_for(command) == occupied) else commands.first()
   if chosen is some(command) and command != :wriggle { return :act(command) }
-  if words.has(:stop) { return :act(stop_order(occupied)) }
   if destination == occupied { return :unclear(:already_here) }
   if chosen is not none or destination is not none { return :act(:wriggle) }
   :unclear(if words.has(:somewhere) { :which_way } else { :unknown })
@@ -133,19 +105,9 @@ fn aim_stop(words: [Str], occupied: End) -> Request {
   :act(stop_order(named.first() else occupied))
 }
 
-fn end_named_in_stop(word: Str) -> End? {
-  if word is "steer" | "steering" { return :head }
-  if word is "hind" | "walking" | "galloping" | "running" { return :rear }
-  match meaning(word) {
-    some(:toward(end)) => end
-    some(:command(command)) if word != "take" => end_for(command)
-    else => none
-  }
-}
-
 // Returns none if `separators` leaves a mark on a known word, as in "kick?" or "don’t". Such a word
 // isn't acted on, and the rest of the line could mean the opposite without it.
-fn known_words(line: Str, bare_words: [Str]) -> List<Word>? {
+fn known_words(line: Str, bare_words: [Str]) -> List<Meaning>? {
   // The Dame's own phrase is the exception, and always works, with or without its "take".
   if bare_words.filter(word => word != "take") is ["a" | "your", "bow"] {
     return [:command(:tell_head(:bow))]
@@ -201,10 +163,4 @@ fn names_action(word: Str) -> Bool { meaning(word) is some(:command(_) | :stop |
 
 fn stop_order(end: End) -> Command {
   if end == :head { :tell_head(:still) } else { :tell_rear(:still) }
-}
-
-table end_for(command: Command) -> End? {
-  :tell_head(_)     => :head
-  :tell_rear(_)     => :rear
-  :wriggle or :wait => none
 }
