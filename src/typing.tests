@@ -1,3 +1,4 @@
+import unicode
 import ./cues { Cue, Version }
 import ./horse { HeadAct, RearAct }
 import ./play/moonrise

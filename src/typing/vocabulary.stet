@@ -4,8 +4,17 @@ import /src/horse { Command, End }
 // Any command but a stop. No one word gives a stop, since its end depends on the whole line.
 pub type Action = Command where it is not :tell_head(:still) | :tell_rear(:still)
 
-// What one word can mean. `stop` and `toward` depend on which end the actor is in.
-pub type Meaning = command(Action) | stop | toward(End) | somewhere | help | quit | joiner | negation
+pub type Meaning =
+  | command(Action)
+  | maybe_bite  // A bite, unless the line names another action.
+  | stop
+  | toward(End)
+  | somewhere  // A wish to move, with no direction.
+  | help
+  | question_mark  // A "?" that stands alone.
+  | quit
+  | exit  // Unlike "quit", it's skipped beside another known word.
+  | joiner
 
 pub table meaning(word: Str) -> Meaning? {
   "left" or "l"                                => :command(:tell_head(:left))
@@ -13,7 +22,8 @@ pub table meaning(word: Str) -> Meaning? {
   "nod" or "nodding" or "yes"                  => :command(:tell_head(:nod))
   "shake" or "shaking" or "no" or "refuse"     => :command(:tell_head(:shake))
   "neigh" or "neighing" or "whinny" or "sing" or "singing" => :command(:tell_head(:neigh))
-  "bite" or "biting" or "take" or "grab" or "eat" => :command(:tell_head(:bite))
+  "bite" or "biting" or "grab" or "eat"        => :command(:tell_head(:bite))
+  "take"                                       => :maybe_bite
   "nuzzle" or "nuzzling" or "comfort" or "kiss" => :command(:tell_head(:nuzzle))
   "bow" or "bowing"                            => :command(:tell_head(:bow))
   "trot" or "trots" or "trotting" or "walk" or "gallop" or "run" => :command(:tell_rear(:trot))
@@ -27,20 +37,38 @@ pub table meaning(word: Str) -> Meaning? {
   "head" or "front" or "forward" or "forwards" => :toward(:head)
   "rear" or "back" or "backward" or "backwards" => :toward(:rear)
   "steer" or "turn" or "go" or "move"          => :somewhere
-  "help" or "?"                                => :help
-  "quit" or "exit"                             => :quit
+  "help"                                       => :help
+  "quit"                                       => :quit
+  "exit"                                       => :exit
   "and" or "then"                              => :joiner
-  "not" or "don" or "dont" or "never"          => :negation
   else                                         => none
 }
 
-// In an order to stop, an end can be named by its actions, and by some words that mean nothing else.
+// A strong negation gets any line refused, and a weak one only a line that would cost a beat.
+pub type Negation = strong | weak
+
+// These words have no `meaning`. `is_whole` is false if the word is only part of a longer one.
+pub table negation(word: Str, is_whole: Bool) -> Negation? {
+  "not" or "don" or "dont" or "never"   | true => :strong
+  "cannot" or "cant" or "wont" or "n't" | _    => :weak
+  _                                     | _    => none
+}
+
+// These are orders, but ahead of a different one they may be only English, as in "no kicking",
+// "there is still time to sit" or "stay sitting". Such a line is refused as if it said no.
+pub table negation_as_opener(word: Str) -> Negation? {
+  "no" or "still" or "wait" => :strong
+  "stay"                    => :weak
+  else                      => none
+}
+
+// In an order to stop, an end can also be named by its actions, and by a few looser words.
 pub fn end_named_in_stop(word: Str) -> End? {
   if word is "steer" | "steering" { return :head }
   if word is "hind" | "walking" | "galloping" | "running" { return :rear }
   match meaning(word) {
     some(:toward(end)) => end
-    some(:command(command)) if word != "take" => end_for(command)
+    some(:command(command)) => end_for(command)
     else => none
   }
 }
