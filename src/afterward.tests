@@ -2,7 +2,8 @@ import ./diary { Diary }
 import ./game { Game }
 import ./horse { Command, Horse }
 import ./reader { ends_a_cue, read_glimpse }
-import ./tour { line_for }
+import ./rehearsal { line_for, started }
+import ./tour
 import ./understudy { Understudy }
 
 fn performed(commands: [Command]) -> Performance {
@@ -146,8 +147,7 @@ test "one stray command at any beat of a good night leaves their account true" {
   cue = each(Cue.all)
   recovers = each(true, false)
   good = Attempt { good_moves: 0, slips: [], recovers: true }
-  var at_cue = Game.new(script_number), lead_up = List<Text>()
-  _ = at_cue.start()
+  var at_cue = started(script_number), lead_up = List<Text>()
   for _ in 0..Int(cue) { lead_up += attempt_cue(edit at_cue, good).0 }
 
   var rehearsal = copy at_cue

@@ -2,54 +2,38 @@ import ./cues { Cue }
 import ./glimpses { Errand }
 import ./mishaps { Mishap }
 import ./reader { read_errand }
+import ./rehearsal {
+  expect_night, flawless, flawless_16, hooves_down, line_for, not_known, reply_to, scene_five,
+  scene_four, scene_one, scene_six, scene_three, scene_two, started, to_finale, to_moonrise,
+  type_in,
+}
 import ./tour
-
-// Plays commands that are separated by commas, and returns the answer to the last.
-fn Game.type_in(edit self, lines: Str) -> Text {
-  var answer = ""
-  for line in lines.split(',') { answer = @answer(line).join("\n") }
-  answer
-}
-
-fn started(script_number: ScriptNumber = 1) -> Game {
-  var game = Game.new(script_number)
-  _ = game.start()
-  game
-}
-
-const scene_one = "trot, wriggle, right, wait"
-const scene_two = "stop, nod, stop, shake"
-const scene_three = "wriggle, dance, wriggle, neigh, stop, wriggle, trot, wriggle, left, bite"
-const scene_four = "right, wait, wait, stop, wriggle, kick, trot, wriggle, left, wait, stop, w, sit"
-const scene_five = "trot, wriggle, left, wait, nuzzle, wriggle, stop, wait, wait"
-const scene_six = "wait, dance, stop, wriggle, bow"
-const flawless = "{scene_one},{scene_two},{scene_three},{scene_four},{scene_five},{scene_six}"
 
 test "the same beat is a sight in the head and a sound in the rear" {
   var watching = started(), listening = started()
-  sight = watching.type_in("{scene_one}, stop")
-  sound = listening.type_in("{scene_one}, wriggle")
+  sight = type_in(edit watching, "{scene_one}, stop")
+  sound = type_in(edit listening, "{scene_one}, wriggle")
   expect sight.contains("The lights turn green") and not sight.contains("Nod if you did")
   expect sound.contains("Nod if you did") and not sound.contains("The lights turn green")
 }
 
 test "help and nonsense cost nothing, but an order for the wrong end costs a beat" {
   var game = started()
-  _ = game.type_in("help, xyzzy, steer")
+  _ = type_in(edit game, "help, xyzzy, steer")
   expect game.show == started().show
-  expect game.type_in("neigh").contains("You can't reach the head")
+  expect type_in(edit game, "neigh").contains("You can't reach the head")
   expect game.show.calls == 2 and game.show.horse == started().show.horse
 }
 
 test "the head is shown where the key is" {
   var game = started()
-  answer = game.type_in("{scene_one}, {scene_two}, wriggle, dance, wriggle, neigh, stop")
+  answer = type_in(edit game, "{scene_one}, {scene_two}, wriggle, dance, wriggle, neigh, stop")
   expect answer.ends_with("gate - pump (key) - <trapdoor> - haystack - tower")
 }
 
 test "the play can be played to its last bow, with every cue and no mishap" {
   var game = started()
-  ending = game.type_in(flawless)
+  ending = type_in(edit game, flawless)
   expect ending.contains("you see the whole hall stand up")
   expect ending.contains("you gave her your nose") and ending.contains("a proper bow")
   expect ending.contains("Every cue, and nothing broken")
@@ -58,45 +42,46 @@ test "the play can be played to its last bow, with every cue and no mishap" {
 
 test "broken scenery stays broken, and ends up in the Dame's last rhyme" {
   var game = started()
-  expect game.type_in("kick").contains("I now declare this village open")
-  expect game.type_in(scene_one).ends_with("fallen gate - pump - <trapdoor> - haystack - tower")
-  _ = game.type_in("{scene_two},{scene_three},{scene_four},{scene_five}")
-  rhyme = game.type_in("wait, dance, stop")
+  expect type_in(edit game, "kick").contains("I now declare this village open")
+  expect type_in(edit game, scene_one)
+    .ends_with("fallen gate - pump - <trapdoor> - haystack - tower")
+  _ = type_in(edit game, "{scene_two},{scene_three},{scene_four},{scene_five}")
+  rhyme = type_in(edit game, "wait, dance, stop")
   expect rhyme.contains("Our gate is down") and not rhyme.contains("The tower leans")
 }
 
 test "a tangle is played up each time that it starts" {
   var game = started()
-  expect game.type_in("dance, wriggle, bow").contains("the rest of your shadow is dancing")
-  expect not game.type_in("wriggle").contains("The house howls")
-  expect game.type_in("stop, dance").contains("by popular demand")
+  expect type_in(edit game, "dance, wriggle, bow").contains("the rest of your shadow is dancing")
+  expect not type_in(edit game, "wriggle").contains("The house howls")
+  expect type_in(edit game, "stop, dance").contains("by popular demand")
 }
 
 test "the Dame makes no joke of a mishap while Posy is stuck" {
   var game = started()
-  _ = game.type_in("{scene_one},{scene_two},{scene_three},{scene_four}")
-  answer = game.type_in("trot, wriggle, left, wait, wriggle")
+  _ = type_in(edit game, to_moonrise)
+  answer = type_in(edit game, "trot, wriggle, left, wait, wriggle")
   expect answer.contains("He gets things wrong too") and not answer.contains("village open")
 }
 
 test "a forgotten end gives itself away, once" {
   var game = started()
-  expect not game.type_in("dance, wriggle, wait, wait").contains("toddler")
-  expect game.type_in("wait").contains("A toddler in the aisle is copying a dance")
-  expect not game.type_in("wait").contains("toddler")
-  expect game.type_in("bite, wriggle, wait, wait, wait").contains("Clack. Clack.")
+  expect not type_in(edit game, "dance, wriggle, wait, wait").contains("toddler")
+  expect type_in(edit game, "wait").contains("A toddler in the aisle is copying a dance")
+  expect not type_in(edit game, "wait").contains("toddler")
+  expect type_in(edit game, "bite, wriggle, wait, wait, wait").contains("Clack. Clack.")
 }
 
 test "the couple notice a bow that was taken while still dancing" {
   var game = started()
-  ending = game.type_in(flawless.replace("dance, stop, wriggle, bow", "dance, wriggle, bow"))
+  ending = type_in(edit game, flawless.replace("dance, stop, wriggle, bow", "dance, wriggle, bow"))
   expect ending.contains("with the back end still dancing") and not ending.contains("a proper bow")
   expect ending.contains("In Scene Six you were bowing at one end")
 }
 
 test "after an early exit, the couple talk only about what was played" {
   var game = started()
-  ending = game.type_in("{scene_one}, stop, quit")
+  ending = type_in(edit game, "{scene_one}, stop, quit")
   expect game.is_over()
   expect ending.contains("before the end of Scene Two") and ending.contains("there's a horse")
   expect not ending.contains("nod") and not ending.contains("little girl")
@@ -104,24 +89,15 @@ test "after an early exit, the couple talk only about what was played" {
 
 test "Posy isn't left stuck by an actor who walks out" {
   var game = started()
-  ending = game.type_in("{scene_one},{scene_two},{scene_three},{scene_four}, wait, quit")
+  ending = type_in(edit game, "{to_moonrise}, wait, quit")
   expect ending.contains("Posy gets her line from Len")
-}
-
-fn line_for(command: Command) -> Text {
-  match command {
-    :tell_head(act) => "{act.name}"
-    :tell_rear(act) => "{act.name}"
-    :wriggle => "wriggle"
-    :wait => "wait"
-  }
 }
 
 test "whatever is typed, no voice reaches the head, and the night ends" (commands: List<Command>) {
   var game = started(), beats = 0
   lines = commands.map(command => line_for(command)) + ["wait"]
   while not game.is_over() {
-    answer = game.type_in(lines[beats % lines.size])
+    answer = type_in(edit game, lines[beats % lines.size])
     beats += 1
     (on_stage, afterward) = answer.cut_text("--- Afterward ---")
     expect (afterward is not none) == game.is_over()
@@ -141,29 +117,26 @@ test "whatever is typed, no voice reaches the head, and the night ends" (command
 
 test "a repeated instruction carries on, and doesn't start again" {
   var game = started()
-  expect game.type_in("swish, swish").starts_with("You go on swishing.")
-  expect game.type_in("wriggle, nod, nod").starts_with("You go on nodding.")
-  expect game.type_in("swish").starts_with("You can't reach the hind legs")
+  expect type_in(edit game, "swish, swish").starts_with("You go on swishing.")
+  expect type_in(edit game, "wriggle, nod, nod").starts_with("You go on nodding.")
+  expect type_in(edit game, "swish").starts_with("You can't reach the hind legs")
 }
 
 test "a player who types the Dame's own words at the curtain call takes the bow" {
   var game = started()
-  ending = game.type_in(flawless.replace("bow", "take a bow"))
+  ending = type_in(edit game, flawless.replace("bow", "take a bow"))
   expect ending.contains("a proper bow") and ending.contains("Every cue, and nothing broken")
 }
-
-const to_moonrise = "{scene_one},{scene_two},{scene_three},{scene_four}"
 
 // What the couple say if the actor types `lines` and then only waits.
 fn talk_after(lines: Str) -> Text {
   var game = started()
-  var answer = game.type_in(lines)
-  while not game.is_over() { answer = game.type_in("wait") }
+  var answer = type_in(edit game, lines)
+  while not game.is_over() { answer = type_in(edit game, "wait") }
   answer.replace("\n  ", " ")
 }
 
 test "the couple don't deny a bow or a polka that came in too early" {
-  to_finale = "{to_moonrise},{scene_five}"
   expect not talk_after("{to_finale}, dance, stop").contains("didn't dance the polka")
   expect not talk_after("{to_finale}, wriggle, wait, wait, wait, wait, wait, bow, stop")
     .contains("never took your bow")
@@ -183,9 +156,12 @@ test "she does say so of a horse that pulled up beside Posy and kept still" {
 
 test "telling the horse to quit fidgeting doesn't end the night" {
   var game = started()
-  _ = game.type_in("{to_moonrise}, trot, w, left, wait")
+  _ = type_in(edit game, "{to_moonrise}, trot, w, left, wait")
   before = game.show
-  _ = game.type_in(each("quit fidgeting", "quit steering", "quit it", "exit stage", "quit nodding"))
+  _ = type_in(
+    edit game,
+    each("quit fidgeting", "quit steering", "quit it", "exit stage", "quit nodding"),
+  )
   expect not game.is_over() and game.show == before
 }
 
@@ -197,18 +173,6 @@ test "the last paragraph names the script, however the night ends, and nothing e
   while not game.is_over() { shown += game.answer(last_line) }
   expect shown.pop() == "That was script {number} of 16. To be surprised, start with --script any."
   expect shown.filter(paragraph => paragraph.contains("script") or paragraph.contains("16")) == []
-}
-
-// Plays `lines`, and expects each of `passages` in what's shown, in order.
-fn expect_night(script_number: ScriptNumber, lines: Str, passages: [Str]) {
-  var game = started(script_number), shown = ""
-  for line in lines.split(',') { shown += "{game.type_in(line)}\n" }
-  var unread = shown.words().list().join(" ")
-  for passage in passages {
-    wanted = passage.words().list().join(" ")
-    expect unread.contains(wanted)
-    unread = "{unread.cut_text(wanted).1 else ""}"
-  }
 }
 
 test "in script 2 Custard is the suspect, and a shake clears him" {
@@ -269,7 +233,7 @@ test "in script 3 it's a shake that takes the job in glue, and a nod that refuse
 
 test "the cast doesn't say that a horse nodded at the glue, if it shook its head" {
   var game = started(3)
-  answer = game.type_in("{scene_one}, stop, nod, shake, wriggle")
+  answer = type_in(edit game, "{scene_one}, stop, nod, shake, wriggle")
   expect answer.contains("He doesn't mind!") and answer.contains("That was a shudder")
   expect not answer.contains("He nods") and not answer.contains("nodding")
 }
@@ -293,12 +257,7 @@ test "in script 5 Custard conducts the hornpipe" {
 }
 
 test "script 16 can be played with every second version met, and no mishap" {
-  night = """
-    {scene_one}, stop, w, w, shake, stop, w, w, nod, stop, w, swish, w, neigh, stop, w, trot, w, left,
-    bite, right, wait, wait, stop, w, w, bite, left, wait, stop, w, sit, trot, w, left, wait, stop, w,
-    stop, wait, wait, {scene_six}
-    """
-  expect_night(16, night, [
+  expect_night(16, flawless_16.join(", "), [
     "DAME: I said, was it YOU that TOOK the MOON? A shake will do.",
     "BARON: It's a position you would stick with. Only a nod can get you out of it.",
     "The Baron has got out a tape measure, and is taking an interest in your hooves.",
@@ -326,17 +285,17 @@ fn Game.listen(edit self) -> Errand {
 // Every choice that this player makes goes by the printed words.
 test "a player who goes back to listen gets every cue with no mishap, whatever the script" {
   var game = started(each(1..=16))
-  _ = game.type_in("{scene_one}, stop")
+  _ = type_in(edit game, "{scene_one}, stop")
   for _question in 0..2 {
     reply = game.listen().pose.head
-    _ = game.type_in("wriggle, {reply.name}, stop")
+    _ = type_in(edit game, "wriggle, {reply.name}, stop")
   }
 
   turn = game.listen().pose.rear
-  _ = game.type_in("{turn.name}, wriggle, neigh, stop, wriggle, trot, wriggle, left, bite")
-  _ = game.type_in("right, wait, wait, stop")
+  _ = type_in(edit game, "{turn.name}, wriggle, neigh, stop, wriggle, trot, wriggle, left, bite")
+  _ = type_in(edit game, "right, wait, wait, stop")
   way_in = if game.listen().pose.rear == :kick { "kick, trot, wriggle" } else { "wriggle, bite" }
-  ending = game.type_in("{way_in}, left, wait, stop, wriggle, sit, {scene_five}, {scene_six}")
+  ending = type_in(edit game, "{way_in}, left, wait, stop, wriggle, sit, {scene_five}, {scene_six}")
   expect ending.contains("Every cue, and nothing broken")
   expect game.show.outcomes.count(outcome => outcome.is_managed) == 10
   expect game.show.accidents == []
@@ -403,7 +362,7 @@ test "the head can't hear the prompter" {
 test "the prompter holds back a cue with two versions until it's given" {
   (script_number, reply) = each((1, "NOD"), (2, "SHAKE"))
   var game = started(script_number)
-  _ = game.type_in("wriggle, right, wriggle, trot, wait")
+  _ = type_in(edit game, "wriggle, right, wriggle, trot, wait")
   expect game.answer("prompt")[0]
     == "PROMPTER: Your cue is coming. WAIT for it. Ask me again once it's been given."
   _ = game.answer("stop")
@@ -417,18 +376,12 @@ test "the help ends by offering a prompt, at the opening too" {
   expect game.answer("help")[0].ends_with(offer)
 }
 
-// Returns the first paragraph of the answer to one line, which may have commas in it.
-fn Game.reply_to(edit self, line: Str) -> Text { @answer(line)[0] }
-
-const hooves_down = "You put both hooves down and leave them there."
-const not_known = "Custard doesn't know that one. HELP lists what he does know."
-
 test "an order to stop is one wherever \"stop\" comes in the line" {
   var game = started()
-  expect game.reply_to("go stop kicking") == "You go on standing still."
+  expect reply_to(edit game, "go stop kicking") == "You go on standing still."
   for line in ["help, stop trotting!", "dancing, stop"] {
     _ = game.answer("trot")
-    expect game.reply_to(line) == hooves_down
+    expect reply_to(edit game, line) == hooves_down
   }
 
   expect game.answer("wait, stop") == ["{not_known}"]
@@ -436,18 +389,18 @@ test "an order to stop is one wherever \"stop\" comes in the line" {
 
 test "the hind legs aren't stopped by an order for the head, or for both ends" {
   var game = started()
-  _ = game.type_in("w, right, w, trot")
+  _ = type_in(edit game, "w, right, w, trot")
   for line in ["stop both ends", "stop nodding, trot"] {
     expect game.answer(line) == ["One thing at a time. There is only one of you."]
   }
 
-  expect game.reply_to("stop steering").starts_with("You can't reach the head")
-  expect game.reply_to("stop walking") == hooves_down
+  expect reply_to(edit game, "stop steering").starts_with("You can't reach the head")
+  expect reply_to(edit game, "stop walking") == hooves_down
 }
 
 test "the head isn't stopped by an order for the hind legs" {
   var game = started()
-  _ = game.type_in("dance, w, nod")
+  _ = type_in(edit game, "dance, w, nod")
   for line in [
     "stop the hind legs",
     "wriggle back to stop dancing",
@@ -455,29 +408,29 @@ test "the head isn't stopped by an order for the hind legs" {
     "go stop the rear",
     "keep the hind legs still",
   ] {
-    expect game.reply_to(line).starts_with("You can't reach the hind legs")
+    expect reply_to(edit game, line).starts_with("You can't reach the hind legs")
   }
 
-  expect game.reply_to("stop steering") == "You face the front and keep still."
+  expect reply_to(edit game, "stop steering") == "You face the front and keep still."
 }
 
 test "the bow's prompt stops the polka first, and so keeps a night flawless" {
   var game = started()
-  _ = game.type_in("{to_moonrise},{scene_five}, wait, dance")
-  expect game.reply_to("prompt") == "PROMPTER: In the rear, STOP. In the head, BOW."
-  expect game.type_in("stop, wriggle, bow").contains("Every cue, and nothing broken")
+  _ = type_in(edit game, "{to_finale}, wait, dance")
+  expect reply_to(edit game, "prompt") == "PROMPTER: In the rear, STOP. In the head, BOW."
+  expect type_in(edit game, "stop, wriggle, bow").contains("Every cue, and nothing broken")
 }
 
 test "a prompt that's held back says to wait, which brings the cue" {
   var game = started()
-  _ = game.type_in("w, right, w, trot, wait")
+  _ = type_in(edit game, "w, right, w, trot, wait")
   for _ in 0..2 {
-    expect game.reply_to("prompt")
+    expect reply_to(edit game, "prompt")
       == "PROMPTER: Your cue is coming. WAIT for it. Ask me again once it's been given."
   }
 
   _ = game.answer("wait")
-  expect game.reply_to("prompt") == "PROMPTER: In the head, NOD."
+  expect reply_to(edit game, "prompt") == "PROMPTER: In the head, NOD."
 }
 
 test "a line that says not to kick doesn't kick" {
@@ -491,8 +444,8 @@ test "a line that says to stay sitting doesn't stand up" {
   var game = started()
   _ = game.answer("sit")
   expect game.answer("stay sitting") == ["{not_known}"]
-  expect game.type_in("wait").contains("[REAR, sitting]")
-  expect game.reply_to(each("stay", "stay still")) == hooves_down
+  expect type_in(edit game, "wait").contains("[REAR, sitting]")
+  expect reply_to(edit game, each("stay", "stay still")) == hooves_down
 }
 
 test "a question mark doesn't turn a call for a prompt into help" {

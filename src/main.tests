@@ -1,7 +1,7 @@
 import server/scenarios { becomes_true, run_command, start_command }
 import ./horse { Command }
 import ./reader { ends_a_cue, read_glimpse }
-import ./tour { line_for }
+import ./rehearsal { flawless, line_for }
 import ./understudy { Understudy }
 
 expect lay_out(["one\n  two\nthree", "four"]) == ["one two", "three", "", "four", ""]
@@ -61,16 +61,13 @@ fn transcript(lines: Str) -> Text {
 }
 
 test "a night with \"take\" in it reads just as it does in plain words" with scenarios {
-  to_curtain_call = "trot, wriggle, right, wait, stop, nod, stop, shake, wriggle, dance, wriggle, "
-    + "neigh, stop, wriggle, trot, wriggle, left, bite, right, wait, wait, stop, wriggle, kick, "
-    + "trot, wriggle, left, wait, stop, wriggle, sit, trot, wriggle, left, wait, stop, wriggle, "
-    + "stop, wait, wait, wait, dance, stop, wriggle"
+  night = flawless.replace("nuzzle", "stop")
   (typed, plain) = each(
     ("wriggle, take a bow, quit", "wriggle, bow, quit"),
     ("trot, wriggle, right, wait, Take your bow!, quit", "trot, wriggle, right, wait, bow, quit"),
     ("trot, wriggle, take a step right, take a look, quit", "trot, wriggle, right, wait, quit"),
     ("take a bow, wriggle, take the key, quit", "bow, wriggle, bite, quit"),
-    ("{to_curtain_call}, take a bow", "{to_curtain_call}, bow"),
+    (night.replace("bow", "take a bow"), night),
   )
   scenarios.run(main, autostart: false, () => { expect transcript(typed) == transcript(plain) })
 }

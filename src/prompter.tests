@@ -1,30 +1,25 @@
 import ./cues { ScriptNumber }
-import ./game { Game }
 import ./horse { Command, End, Horse, Mark }
 import ./mishaps { Mishap, Situation }
-import ./tour { line_for }
+import ./rehearsal {
+  flawless_16, line_for, not_known, scene_two, shown_in, started, to_finale, type_in,
+}
+import ./tour
 import ./typing { understand }
 
-fn started(script_number: ScriptNumber) -> Game {
-  var game = Game.new(script_number)
-  _ = game.start()
-  game
-}
-
-// Plays lines that are separated by commas, and returns all that the prompter said.
+// Plays `lines` from the start of a night, and returns all that the prompter said.
 fn prompts_in(script_number: ScriptNumber, lines: Str) -> List<Text> {
-  var game = started(script_number), shown = List<Text>()
-  for line in lines.split(',') { shown += game.answer(line) }
+  shown = shown_in(script_number, lines)
   shown.filter_map(paragraph => paragraph.strip_prefix("PROMPTER: ").map(words => "{words}"))
 }
 
 const entrance = "Get to the trapdoor. In the rear, TROT. In the head, steer RIGHT."
 
 test "only a line with no other known word gets a prompt" {
-  var game = started(1)
+  var game = started()
   expect game.answer("Prompt, please!")[0] == "PROMPTER: {entrance}"
   expect game.answer("PROMPT")[0] == "PROMPTER: {entrance}"
-  expect game.answer("prompter") == ["Custard doesn't know that one. HELP lists what he does know."]
+  expect game.answer("prompter") == ["{not_known}"]
   expect game.answer("help prompt") == game.answer("help")
   expect game.answer("trot, and be prompt") == ["One thing at a time. There is only one of you."]
   expect game.answer("a prompt trot")[0].starts_with("You start trotting.")
@@ -48,12 +43,7 @@ test "the prompter goes on to the next cue when the cast covers for one" {
 }
 
 test "in script 16 the prompter gives each second version" {
-  night = """
-    prompt, trot, w, right, wait, stop, w, prompt, w, shake, stop, w, prompt, w, nod, stop, w, prompt,
-    swish, w, neigh, stop, w, prompt, trot, w, left, bite, right, wait, wait, stop, w, prompt, w, bite,
-    left, wait, stop, w, prompt, sit, trot, prompt, w, left, wait, stop, w, stop, wait, wait, wait,
-    prompt, dance, stop, prompt, w, bow
-    """
+  night = flawless_16.map(lines => "prompt, {lines}").join(", ")
   expect prompts_in(16, night) == [
     "{entrance}",
     "In the head, SHAKE.",
@@ -76,15 +66,13 @@ test "a cue is prompted up to its last call, and in script 3 both questions want
 }
 
 test "a cue with one version is prompted before it's given, and the night can still be flawless" {
-  night = """
-    trot, w, right, wait, stop, w, w, nod, stop, w, w, shake, stop, w, dance, w, neigh, stop, w, trot,
-    w, left, bite, right, wait, wait, stop, w, kick, trot, w, left, wait, stop, w, sit, trot, w, left,
-    wait, stop, w, stop, wait, wait, wait, dance, prompt, stop, prompt, w
-    """
+  // This player goes back to hear each question, and only stands beside Posy.
+  listening = to_finale.replace(scene_two, "stop, w, w, nod, stop, w, w, shake")
+  night = "{listening.replace("nuzzle", "stop")}, wait, dance, prompt, stop, prompt, w"
   expect prompts_in(1, night) == List.filled(2, "In the rear, STOP. In the head, BOW.")
 
-  var game = started(1)
-  for line in night.split(',') { _ = game.answer(line) }
+  var game = started()
+  _ = type_in(edit game, night)
   expect game.answer("bow").join("\n").contains("Every cue, and nothing broken")
 }
 

@@ -25,7 +25,7 @@ pub fn read_glimpse(paragraphs: [Text]) -> Glimpse? {
   :from_rear(act, mark, read_errand(paragraphs[..paragraphs.size - 1]))
 }
 
-const not_letters = ascii_set_where(c => c is not 'a'..='z')
+pub const not_letters = ascii_set_where(c => c is not 'a'..='z')
 
 // The first of these whose words were all spoken is the one that's meant.
 const errands: List<(Text, Errand)> = [

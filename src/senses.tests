@@ -6,6 +6,7 @@ import ./horse { HeadAct, Horse, Mark, RearAct }
 import ./mishaps { Mishap }
 import ./play/ad_libs
 import ./play/moonrise
+import ./reader { not_letters }
 import ./script { Beat }
 import ./tour { Stop }
 
@@ -93,8 +94,6 @@ const verse = """
   I know it's dark. I'm frightened too. I'll stand here quietly with you.
   We can't commit to both again next year.
   """
-
-const not_letters = ascii_set_where(c => c is not 'a'..='z')
 
 fn mentions(sentence: Str, vocabulary: Str) -> Bool {
   lower = sentence.lower_ascii()

@@ -3,22 +3,11 @@ import ./cues { Cue, ScriptNumber }
 import ./game { Game }
 import ./horse { Command, End, HeadAct, Horse, Mark, RearAct }
 import ./performance { Performance, Progress, Turn }
+import ./rehearsal { line_for, started }
 
 pub const commands: List<Command> = [Command.wriggle, Command.wait]
   + HeadAct.all.map(act => Command.tell_head(act))
   + RearAct.all.map(act => Command.tell_rear(act))
-
-// "Still" by itself would stop whichever end the actor is in.
-pub fn line_for(command: Command) -> Text {
-  match command {
-    :tell_head(:still) => "stop the head"
-    :tell_rear(:still) => "stop the rear"
-    :tell_head(act) => "{act.name}"
-    :tell_rear(act) => "{act.name}"
-    :wriggle => "wriggle"
-    :wait => "wait"
-  }
-}
 
 // A position leaves out the record of the night, so each is seen with only one list of mishaps.
 data Position { horse: Horse, cue: Cue, progress: Progress, calls: Int, held: Int, spot: Mark? }
@@ -33,10 +22,9 @@ pub fn visit_every_position(visit: fn(Stop)) {
 }
 
 fn visit_script(script_number: ScriptNumber, visit: fn(Stop)) {
-  var first_game = Game.new(script_number), visited = Set<Position>()
-  _ = first_game.start()
+  var visited = Set<Position>()
   var pending: List<(List<Text>, Performance, Game)> = [
-    ([], Performance.new(script_number).after(:wait), first_game),
+    ([], Performance.new(script_number).after(:wait), started(script_number)),
   ]
   while pending.pop() is some((earlier_lines, earlier, earlier_game)) {
     for command in commands {
