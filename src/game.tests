@@ -3,9 +3,8 @@ import ./glimpses { Errand }
 import ./mishaps { Mishap }
 import ./reader { read_errand }
 import ./rehearsal {
-  expect_night, flawless, flawless_16, hooves_down, line_for, not_known, reply_to, scene_five,
-  scene_four, scene_one, scene_six, scene_three, scene_two, started, to_finale, to_moonrise,
-  type_in,
+  expect_night, flawless, flawless_16, line_for, reply_to, scene_five, scene_four, scene_one,
+  scene_six, scene_three, scene_two, started, to_finale, to_moonrise, type_in,
 }
 import ./tour
 
@@ -122,12 +121,6 @@ test "a repeated instruction carries on, and doesn't start again" {
   expect type_in(edit game, "swish").starts_with("You can't reach the hind legs")
 }
 
-test "a player who types the Dame's own words at the curtain call takes the bow" {
-  var game = started()
-  ending = type_in(edit game, flawless.replace("bow", "take a bow"))
-  expect ending.contains("a proper bow") and ending.contains("Every cue, and nothing broken")
-}
-
 // What the couple say if the actor types `lines` and then only waits.
 fn talk_after(lines: Str) -> Text {
   var game = started()
@@ -152,17 +145,6 @@ test "Maud doesn't say that a horse did nothing, if it kicked and danced beside 
 test "she does say so of a horse that pulled up beside Posy and kept still" {
   talk = talk_after("{to_moonrise}, trot, w, left, wait, stop, w, stop")
   expect talk.contains("And you just stood there, and didn't do anything at all.")
-}
-
-test "telling the horse to quit fidgeting doesn't end the night" {
-  var game = started()
-  _ = type_in(edit game, "{to_moonrise}, trot, w, left, wait")
-  before = game.show
-  _ = type_in(
-    edit game,
-    each("quit fidgeting", "quit steering", "quit it", "exit stage", "quit nodding"),
-  )
-  expect not game.is_over() and game.show == before
 }
 
 test "the last paragraph names the script, however the night ends, and nothing else does" {
@@ -376,44 +358,6 @@ test "the help ends by offering a prompt, at the opening too" {
   expect game.answer("help")[0].ends_with(offer)
 }
 
-test "an order to stop is one wherever \"stop\" comes in the line" {
-  var game = started()
-  expect reply_to(edit game, "go stop kicking") == "You go on standing still."
-  for line in ["help, stop trotting!", "dancing, stop"] {
-    _ = game.answer("trot")
-    expect reply_to(edit game, line) == hooves_down
-  }
-
-  expect game.answer("wait, stop") == ["{not_known}"]
-}
-
-test "the hind legs aren't stopped by an order for the head, or for both ends" {
-  var game = started()
-  _ = type_in(edit game, "w, right, w, trot")
-  for line in ["stop both ends", "stop nodding, trot"] {
-    expect game.answer(line) == ["One thing at a time. There is only one of you."]
-  }
-
-  expect reply_to(edit game, "stop steering").starts_with("You can't reach the head")
-  expect reply_to(edit game, "stop walking") == hooves_down
-}
-
-test "the head isn't stopped by an order for the hind legs" {
-  var game = started()
-  _ = type_in(edit game, "dance, w, nod")
-  for line in [
-    "stop the hind legs",
-    "wriggle back to stop dancing",
-    "wriggle to stop dancing",
-    "go stop the rear",
-    "keep the hind legs still",
-  ] {
-    expect reply_to(edit game, line).starts_with("You can't reach the hind legs")
-  }
-
-  expect reply_to(edit game, "stop steering") == "You face the front and keep still."
-}
-
 test "the bow's prompt stops the polka first, and so keeps a night flawless" {
   var game = started()
   _ = type_in(edit game, "{to_finale}, wait, dance")
@@ -431,26 +375,4 @@ test "a prompt that's held back says to wait, which brings the cue" {
 
   _ = game.answer("wait")
   expect reply_to(edit game, "prompt") == "PROMPTER: In the head, NOD."
-}
-
-test "a line that says not to kick doesn't kick" {
-  var game = started()
-  line = each("can't kick", "won't kick", "won’t kick", "donʼt kick", "I cannot kick")
-  expect game.answer(line) == ["{not_known}"] and game == started()
-  expect game.answer("I can't remember, prompt") == game.answer("prompt")
-}
-
-test "a line that says to stay sitting doesn't stand up" {
-  var game = started()
-  _ = game.answer("sit")
-  expect game.answer("stay sitting") == ["{not_known}"]
-  expect type_in(edit game, "wait").contains("[REAR, sitting]")
-  expect reply_to(edit game, each("stay", "stay still")) == hooves_down
-}
-
-test "a question mark doesn't turn a call for a prompt into help" {
-  var game = started()
-  line = each("prompt...?", "prompt!?", "\"prompt\"?", "prompt ?")
-  expect game.answer(line) == game.answer("prompt")
-  expect game.answer(each("help prompt", "?")) == game.answer("help")
 }

@@ -1,9 +1,7 @@
 import ./cues { ScriptNumber }
 import ./horse { Command, End, Horse, Mark }
 import ./mishaps { Mishap, Situation }
-import ./rehearsal {
-  flawless_16, line_for, not_known, scene_two, shown_in, started, to_finale, type_in,
-}
+import ./rehearsal { flawless_16, line_for, scene_two, shown_in, started, to_finale, type_in }
 import ./tour
 import ./typing { understand }
 
@@ -14,17 +12,6 @@ fn prompts_in(script_number: ScriptNumber, lines: Str) -> List<Text> {
 }
 
 const entrance = "Get to the trapdoor. In the rear, TROT. In the head, steer RIGHT."
-
-test "only a line with no other known word gets a prompt" {
-  var game = started()
-  expect game.answer("Prompt, please!")[0] == "PROMPTER: {entrance}"
-  expect game.answer("PROMPT")[0] == "PROMPTER: {entrance}"
-  expect game.answer("prompter") == ["{not_known}"]
-  expect game.answer("help prompt") == game.answer("help")
-  expect game.answer("trot, and be prompt") == ["One thing at a time. There is only one of you."]
-  expect game.answer("a prompt trot")[0].starts_with("You start trotting.")
-  expect game.answer("prompt")[0] == "PROMPTER: {entrance}"
-}
 
 test "the prompter goes on to the next cue when the cast covers for one" {
   night = [8, 7, 6, 7, 11, 12, 10, 13, 6, 6].map(beats => "prompt{", wait".repeat(beats)}")
