@@ -324,55 +324,9 @@ test "no version is given away in any script, whatever is typed" (commands: List
   }
 }
 
-test "a prompt is one paragraph, and then the bearings" {
-  var game = started()
-  expect game.answer("Prompt, please!") == [
-    "PROMPTER: Get to the trapdoor. In the rear, TROT. In the head, steer RIGHT.",
-    "[REAR, standing still]\nUnderfoot: drips of green paint, and GATE in Len's chalk.",
-  ]
-}
-
-test "the head can't hear the prompter" {
-  var game = started()
-  _ = game.answer("wriggle")
-  expect game.answer("prompt") == [
-    "No prompt can reach you through the padding. WRIGGLE back first.",
-    "[HEAD, keeping still]\n<gate> - pump - trapdoor - haystack - tower",
-  ]
-}
-
-test "the prompter holds back a cue with two versions until it's given" {
-  (script_number, reply) = each((1, "NOD"), (2, "SHAKE"))
-  var game = started(script_number)
-  _ = type_in(edit game, "wriggle, right, wriggle, trot, wait")
-  expect game.answer("prompt")[0]
-    == "PROMPTER: Your cue is coming. WAIT for it. Ask me again once it's been given."
-  _ = game.answer("stop")
-  expect game.answer("prompt")[0] == "PROMPTER: In the head, {reply}."
-}
-
-test "the help ends by offering a prompt, at the opening too" {
-  offer = "\nIf you're lost, call for a PROMPT. It costs nothing."
-  var game = Game.new(1)
-  expect game.start()[1].ends_with(offer)
-  expect game.answer("help")[0].ends_with(offer)
-}
-
 test "the bow's prompt stops the polka first, and so keeps a night flawless" {
   var game = started()
   _ = type_in(edit game, "{to_finale}, wait, dance")
   expect reply_to(edit game, "prompt") == "PROMPTER: In the rear, STOP. In the head, BOW."
   expect type_in(edit game, "stop, wriggle, bow").contains("Every cue, and nothing broken")
-}
-
-test "a prompt that's held back says to wait, which brings the cue" {
-  var game = started()
-  _ = type_in(edit game, "w, right, w, trot, wait")
-  for _ in 0..2 {
-    expect reply_to(edit game, "prompt")
-      == "PROMPTER: Your cue is coming. WAIT for it. Ask me again once it's been given."
-  }
-
-  _ = game.answer("wait")
-  expect reply_to(edit game, "prompt") == "PROMPTER: In the head, NOD."
 }

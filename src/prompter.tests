@@ -1,85 +1,20 @@
+// What the prompter says. typing/prompts.tests has which lines call for a prompt.
 import ./cues { ScriptNumber }
 import ./horse { Command, End, Horse, Mark }
 import ./mishaps { Mishap, Situation }
-import ./rehearsal { flawless_16, line_for, scene_two, shown_in, started, to_finale, type_in }
+import ./rehearsal {
+  flawless_16, line_for, reply_to, scene_two, shown_in, started, to_finale, type_in,
+}
 import ./tour
 import ./typing { understand }
+import ./game
+
+const entrance = "Get to the trapdoor. In the rear, TROT. In the head, steer RIGHT."
 
 // Plays `lines` from the start of a night, and returns all that the prompter said.
 fn prompts_in(script_number: ScriptNumber, lines: Str) -> List<Text> {
   shown = shown_in(script_number, lines)
   shown.filter_map(paragraph => paragraph.strip_prefix("PROMPTER: ").map(words => "{words}"))
-}
-
-const entrance = "Get to the trapdoor. In the rear, TROT. In the head, steer RIGHT."
-
-test "the prompter goes on to the next cue when the cast covers for one" {
-  night = [8, 7, 6, 7, 11, 12, 10, 13, 6, 6].map(beats => "prompt{", wait".repeat(beats)}")
-  expect prompts_in(1, night.join(", ")) == [
-    "{entrance}",
-    "In the head, NOD.",
-    "In the head, SHAKE.",
-    "In the rear, DANCE. In the head, NEIGH.",
-    "Get to the key. In the head, BITE.",
-    "Get to the tower. In the rear, KICK.",
-    "Get to the trapdoor. In the rear, SIT.",
-    "Get to Posy. STOP both ends.",
-    "In the rear, DANCE.",
-    "In the rear, STOP. In the head, BOW.",
-  ]
-}
-
-test "in script 16 the prompter gives each second version" {
-  night = flawless_16.map(lines => "prompt, {lines}").join(", ")
-  expect prompts_in(16, night) == [
-    "{entrance}",
-    "In the head, SHAKE.",
-    "In the head, NOD.",
-    "In the rear, SWISH. In the head, NEIGH.",
-    "Get to the key. In the head, BITE.",
-    "Get to the tower. In the head, BITE.",
-    "Get to the trapdoor. In the rear, SIT.",
-    "Get to Posy. STOP both ends.",
-    "In the rear, DANCE.",
-    "In the rear, STOP. In the head, BOW.",
-  ]
-}
-
-test "a cue is prompted up to its last call, and in script 3 both questions want a nod" {
-  night = """
-    w, nod, w, prompt, wait, prompt, prompt, wait, wait, prompt, wait, wait, prompt, wait, wait, prompt
-    """
-  expect prompts_in(3, night) == List.filled(4, "{entrance}") + List.filled(2, "In the head, NOD.")
-}
-
-test "a cue with one version is prompted before it's given, and the night can still be flawless" {
-  // This player goes back to hear each question, and only stands beside Posy.
-  listening = to_finale.replace(scene_two, "stop, w, w, nod, stop, w, w, shake")
-  night = "{listening.replace("nuzzle", "stop")}, wait, dance, prompt, stop, prompt, w"
-  expect prompts_in(1, night) == List.filled(2, "In the rear, STOP. In the head, BOW.")
-
-  var game = started()
-  _ = type_in(edit game, night)
-  expect game.answer("bow").join("\n").contains("Every cue, and nothing broken")
-}
-
-type PromptCount = Int where 0 <= it <= 3
-
-test "prompts change nothing else in a night" (steps: List<(PromptCount, Command)>) {
-  set_time_limit(120s)
-  script_number = each(1..=16)
-  last_line = each("wait", "quit")
-  var game = started(script_number), unprompted = started(script_number)
-  for (prompts, command) in steps {
-    if game.is_over() { return }
-    for _ in 0..prompts { _ = game.answer("prompt") }
-    expect game.answer(line_for(command)) == unprompted.answer(line_for(command))
-  }
-
-  while not game.is_over() {
-    _ = game.answer("prompt")
-    expect game.answer(last_line) == unprompted.answer(last_line)
-  }
 }
 
 // A prompt as a player would read it. An order is a sentence that ends in capitals.
@@ -147,6 +82,141 @@ fn expect_good_advice(advice: Advice, show: Performance) {
   }
 }
 
+// How a prompt is given
+
+test "the help ends by offering a prompt, at the opening too" {
+  offer = "\nIf you're lost, call for a PROMPT. It costs nothing."
+  var game = game.Game.new(1)
+  expect game.start()[1].ends_with(offer)
+  expect game.answer("help")[0].ends_with(offer)
+}
+
+test "a prompt is one paragraph, and then the bearings" {
+  var game = started()
+  expect game.answer("Prompt, please!") == [
+    "PROMPTER: {entrance}",
+    "[REAR, standing still]\nUnderfoot: drips of green paint, and GATE in Len's chalk.",
+  ]
+}
+
+type PromptCount = Int where 0 <= it <= 3
+
+test "prompts change nothing else in a night" (steps: List<(PromptCount, Command)>) {
+  set_time_limit(120s)
+  script_number = each(1..=16)
+  last_line = each("wait", "quit")
+  var game = started(script_number), unprompted = started(script_number)
+  for (prompts, command) in steps {
+    if game.is_over() { return }
+    for _ in 0..prompts { _ = game.answer("prompt") }
+    expect game.answer(line_for(command)) == unprompted.answer(line_for(command))
+  }
+
+  while not game.is_over() {
+    _ = game.answer("prompt")
+    expect game.answer(last_line) == unprompted.answer(last_line)
+  }
+}
+
+// Which cue it's for
+
+test "the prompter goes on to the next cue when the cast covers for one" {
+  night = [8, 7, 6, 7, 11, 12, 10, 13, 6, 6].map(beats => "prompt{", wait".repeat(beats)}")
+  expect prompts_in(1, night.join(", ")) == [
+    "{entrance}",
+    "In the head, NOD.",
+    "In the head, SHAKE.",
+    "In the rear, DANCE. In the head, NEIGH.",
+    "Get to the key. In the head, BITE.",
+    "Get to the tower. In the rear, KICK.",
+    "Get to the trapdoor. In the rear, SIT.",
+    "Get to Posy. STOP both ends.",
+    "In the rear, DANCE.",
+    "In the rear, STOP. In the head, BOW.",
+  ]
+}
+
+test "in script 16 the prompter gives each second version" {
+  night = flawless_16.map(lines => "prompt, {lines}").join(", ")
+  expect prompts_in(16, night) == [
+    "{entrance}",
+    "In the head, SHAKE.",
+    "In the head, NOD.",
+    "In the rear, SWISH. In the head, NEIGH.",
+    "Get to the key. In the head, BITE.",
+    "Get to the tower. In the head, BITE.",
+    "Get to the trapdoor. In the rear, SIT.",
+    "Get to Posy. STOP both ends.",
+    "In the rear, DANCE.",
+    "In the rear, STOP. In the head, BOW.",
+  ]
+}
+
+test "a cue is prompted up to its last call, and in script 3 both questions want a nod" {
+  night = """
+    w, nod, w, prompt, wait, prompt, prompt, wait, wait, prompt, wait, wait, prompt, wait, wait, prompt
+    """
+  expect prompts_in(3, night) == List.filled(4, "{entrance}") + List.filled(2, "In the head, NOD.")
+}
+
+test "a cue with one version is prompted before it's given, and the night can still be flawless" {
+  // This player goes back to hear each question, and only stands beside Posy.
+  listening = to_finale.replace(scene_two, "stop, w, w, nod, stop, w, w, shake")
+  night = "{listening.replace("nuzzle", "stop")}, wait, dance, prompt, stop, prompt, w"
+  expect prompts_in(1, night) == List.filled(2, "In the rear, STOP. In the head, BOW.")
+
+  var game = started()
+  _ = type_in(edit game, night)
+  expect game.answer("bow").join("\n").contains("Every cue, and nothing broken")
+}
+
+// When it's held back
+
+test "the head can't hear the prompter" {
+  var game = started()
+  _ = game.answer("wriggle")
+  expect game.answer("prompt") == [
+    "No prompt can reach you through the padding. WRIGGLE back first.",
+    "[HEAD, keeping still]\n<gate> - pump - trapdoor - haystack - tower",
+  ]
+}
+
+test "a cue with two versions is held back, however often it's asked for, until a beat brings it" {
+  (script_number, reply) = each((1, "NOD"), (2, "SHAKE"))
+  var game = started(script_number)
+  _ = type_in(edit game, "wriggle, right, wriggle, trot, wait")
+  for _ in 0..2 {
+    expect reply_to(edit game, "prompt")
+      == "PROMPTER: Your cue is coming. WAIT for it. Ask me again once it's been given."
+  }
+
+  _ = game.answer(each("wait", "stop"))
+  expect reply_to(edit game, "prompt") == "PROMPTER: In the head, {reply}."
+}
+
+test "a player who's given no directions is told what to type to get them" {
+  set_time_limit(120s)
+  tour.visit_every_position(stop => {
+    var game = stop.game, show = stop.show, beats = 0
+    while show.cue is some(cue) {
+      said = game.answer("prompt")[0].replace("PROMPTER: ", "")
+      if said == directions(cue, cue.version_in(show.script_number)) { return }
+
+      line = said.words().filter(word => word == word.upper_ascii()).join(" ")
+      expect not line.is_empty()
+      :act(command) = understand(line, show.horse.occupied) else panic("that isn't an order")
+      _ = game.answer(line)
+      _ = show.play(command)
+
+      // It takes one beat to get to the rear, and one for a cue to be given.
+      beats += 1
+      expect beats <= if stop.show.horse.occupied == :head { 2 } else { 1 }
+    }
+  })
+}
+
+// Whether its advice is good
+
 test "in every position, a prompt says just what the cue wants, or is held back for a reason" {
   set_time_limit(120s)
   tour.visit_every_position(stop => {
@@ -208,25 +278,4 @@ test "however the polka ends, the rear can follow the next prompt to a bow with 
   })
 
   expect endings > 0
-}
-
-test "a player who's given no directions is told what to type to get them" {
-  set_time_limit(120s)
-  tour.visit_every_position(stop => {
-    var game = stop.game, show = stop.show, beats = 0
-    while show.cue is some(cue) {
-      said = game.answer("prompt")[0].replace("PROMPTER: ", "")
-      if said == directions(cue, cue.version_in(show.script_number)) { return }
-
-      line = said.words().filter(word => word == word.upper_ascii()).join(" ")
-      expect not line.is_empty()
-      :act(command) = understand(line, show.horse.occupied) else panic("that isn't an order")
-      _ = game.answer(line)
-      _ = show.play(command)
-
-      // It takes one beat to get to the rear, and one for a cue to be given.
-      beats += 1
-      expect beats <= if stop.show.horse.occupied == :head { 2 } else { 1 }
-    }
-  })
 }
