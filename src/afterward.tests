@@ -2,7 +2,7 @@ import ./diary { Diary }
 import ./game { Game }
 import ./horse { Command, Horse }
 import ./reader { ends_a_cue, read_glimpse }
-import ./rehearsal { line_for, started }
+import ./rehearsal { flawless, line_for, scene_one, started, to_finale, to_moonrise, type_in }
 import ./tour
 import ./understudy { Understudy }
 
@@ -17,6 +17,16 @@ fn performed(commands: [Command]) -> Performance {
 }
 
 fn said(show: Performance) -> Text { talk(show).join("\n").replace("\n  ", " ") }
+
+// What the couple say if the actor types `lines` and then only waits.
+fn talk_after(lines: Str) -> Text {
+  var game = started()
+  var answer = type_in(edit game, lines)
+  while not game.is_over() { answer = type_in(edit game, "wait") }
+  answer.replace("\n  ", " ")
+}
+
+// What they bring up
 
 test "a horse that does nothing is credited with nothing, and blamed for no mishap" {
   words = said(performed([]))
@@ -39,6 +49,30 @@ test "a mishap is placed in its scene" {
   expect said(performed(waits + [:tell_rear(:kick)])).contains("the gate down in Scene Two")
 }
 
+test "each thing that happened is brought up once, and Posy last" (commands: List<Command>) {
+  show = performed(commands)
+  all = topics(show)
+  expect all.size == show.accidents.size + Cue.all.size
+  for accident in show.accidents { expect all.has(:accident(accident)) }
+  for outcome in show.outcomes { expect all.has(:outcome(outcome)) }
+  expect all.last() is some(:outcome(last)) and last.cue == :speech
+}
+
+test "the couple notice a bow that was taken while still dancing" {
+  var game = started()
+  ending = type_in(edit game, flawless.replace("dance, stop, wriggle, bow", "dance, wriggle, bow"))
+  expect ending.contains("with the back end still dancing") and not ending.contains("a proper bow")
+  expect ending.contains("In Scene Six you were bowing at one end")
+}
+
+test "the couple don't deny a bow or a polka that came in too early" {
+  expect not talk_after("{to_finale}, dance, stop").contains("didn't dance the polka")
+  expect not talk_after("{to_finale}, wriggle, wait, wait, wait, wait, wait, bow, stop")
+    .contains("never took your bow")
+}
+
+// What they say of Posy
+
 test "they tell a horse that reached Posy from one that didn't" {
   outcome = Outcome {
     cue: :speech,
@@ -51,15 +85,6 @@ test "they tell a horse that reached Posy from one that didn't" {
 
   expect remark(:outcome(outcome)).contains("she took hold of you")
   expect not remark(:outcome(Outcome { ..outcome, held: 0 })).contains("took hold")
-}
-
-test "each thing that happened is brought up once, and Posy last" (commands: List<Command>) {
-  show = performed(commands)
-  all = topics(show)
-  expect all.size == show.accidents.size + Cue.all.size
-  for accident in show.accidents { expect all.has(:accident(accident)) }
-  for outcome in show.outcomes { expect all.has(:outcome(outcome)) }
-  expect all.last() is some(:outcome(last)) and last.cue == :speech
 }
 
 test "they pass on the half of the moonrise that the actor missed" {
@@ -76,6 +101,46 @@ test "they pass on the half of the moonrise that the actor missed" {
   expect remark(:outcome(outcome)).contains("you won't have seen")
   expect remark(:outcome(up_front)).contains("I'll stand here quietly with you")
 }
+
+test "Maud doesn't say that a horse did nothing, if it kicked and danced beside Posy" {
+  talk = talk_after("{to_moonrise}, trot, w, left, wait, stop, w, stop, kick, dance, stop")
+  expect talk.contains("you went over to her")
+  expect not talk.contains("didn't do anything at all")
+  expect talk.contains("in the end you just stood there")
+}
+
+test "she does say so of a horse that pulled up beside Posy and kept still" {
+  talk = talk_after("{to_moonrise}, trot, w, left, wait, stop, w, stop")
+  expect talk.contains("And you just stood there, and didn't do anything at all.")
+}
+
+// How the night ends
+
+test "after an early exit, the couple talk only about what was played" {
+  var game = started()
+  ending = type_in(edit game, "{scene_one}, stop, quit")
+  expect game.is_over()
+  expect ending.contains("before the end of Scene Two") and ending.contains("there's a horse")
+  expect not ending.contains("nod") and not ending.contains("little girl")
+}
+
+test "Posy isn't left stuck by an actor who walks out" {
+  var game = started()
+  ending = type_in(edit game, "{to_moonrise}, wait, quit")
+  expect ending.contains("Posy gets her line from Len")
+}
+
+test "the last paragraph names the script, however the night ends, and nothing else does" {
+  number = each(1..=16)
+  last_line = each("wait", "quit")
+  var game = Game.new(number)
+  var shown = game.start() + game.answer("help")
+  while not game.is_over() { shown += game.answer(last_line) }
+  expect shown.pop() == "That was script {number} of 16. To be surprised, start with --script any."
+  expect shown.filter(paragraph => paragraph.contains("script") or paragraph.contains("16")) == []
+}
+
+// Their whole account, against the diary's
 
 // `ending` is the last answer of a night in which `lines` were typed.
 fn expect_true_account(script_number: Int, lines: [Text], ending: [Text]) {

@@ -7,6 +7,7 @@ import ./mishaps { Mishap }
 import ./play/ad_libs
 import ./play/moonrise
 import ./reader { not_letters }
+import ./rehearsal { scene_one, started, type_in }
 import ./script { Beat }
 import ./tour { Stop }
 
@@ -55,6 +56,14 @@ fn written_beats() -> List<Beat> {
   }
 
   beats
+}
+
+test "the same beat is a sight in the head and a sound in the rear" {
+  var watching = started(), listening = started()
+  sight = type_in(edit watching, "{scene_one}, stop")
+  sound = type_in(edit listening, "{scene_one}, wriggle")
+  expect sight.contains("The lights turn green") and not sight.contains("Nod if you did")
+  expect sound.contains("Nod if you did") and not sound.contains("The lights turn green")
 }
 
 test "no sight reaches the rear, and no sound the head, even inside another paragraph" {
