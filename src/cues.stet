@@ -1,4 +1,4 @@
-// What the play asks of the horse, in order. The words are in script.stet.
+// What the play asks of the horse, in order. The words are in play/, a file for each scene.
 import ./horse { Horse, Mark }
 
 pub const script_count = 16

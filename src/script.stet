@@ -1,4 +1,5 @@
 // The Stolen Moon, a pantomime. Every beat is written twice: as it looks, and as it sounds.
+// This finds each cue's passage among the scenes in play/.
 import ./cues { Cue, Version }
 import ./horse { Mark }
 import ./play/fair

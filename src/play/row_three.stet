@@ -1,9 +1,38 @@
-// What Maud and Len say about each thing that the horse did. Maud was the head, so she has never
-// heard the play, and Len was the rear, so he has never seen it.
+// What Maud and Len say afterward: their hello, a remark on each thing that the horse did, and
+// their goodbye. Maud was the head, so she has never heard the play, and Len was the rear, so he
+// has never seen it.
 import /src/cues { Cue, Version }
 import /src/horse { End, Horse }
 import /src/mishaps { Mishap }
-import /src/performance { Outcome }
+import /src/performance { Outcome, Performance }
+
+pub fn greeting(show: Performance) -> Text {
+  if show.cue is some(cue) {
+    prompt = if cue == :speech and show.calls > 0 { "Posy gets her line from Len. " } else { "" }
+    return """
+      You unbutton the horse before the end of Scene {cue.scene.number}, and leave it to finish by
+        itself. {prompt}Maud and Len slip out of row three, and find you in the kitchen.
+      MAUD: It's hot in there, isn't it? Sit down, love. Len, get a cup.
+      """
+  }
+
+  """
+    You climb out of the horse, and for the first time tonight you can see and hear at once. Maud
+      and Len are waiting in the kitchen, by the urn.
+    {on_wriggling(show.wriggles)}
+    """
+}
+
+fn on_wriggling(wriggles: Int) -> Text {
+  if wriggles == 0 {
+    return "LEN: You never left the back end all night. No. Well. It's peaceful, isn't it?"
+  }
+
+  """
+    MAUD: You changed ends {wriggles.with_noun("time", "times")}. I counted the lump going along.
+    LEN: We never changed once.
+    """
+}
 
 pub fn on_outcome(outcome: Outcome) -> Text {
   if outcome.is_managed { return on_managed(outcome) }
@@ -247,4 +276,54 @@ pub fn on_mishap(mishap: Mishap, version: Version, scene: Str) -> Text {
       """
     :waking => "MAUD: You neighed the Baron awake. Is it always that loud? Len, you never said."
   }
+}
+
+pub fn parting(show: Performance) -> List<Text> {
+  if show.cue is not none {
+    return ["LEN: There's a matinee on Saturday. We'd like to see how it comes out."]
+  }
+
+  [
+    """
+      MAUD: All those little girls, and I never knew what they were saying.
+      LEN: I never knew there was a real moon. I thought everyone just said oh.
+      MAUD: You might have told me it was lovely.
+      LEN: You might have told me.
+      """,
+    verdict(show),
+    """
+      You watch them across the car park. Maud goes first, looking where they're going. Len comes a
+        step behind with one hand on her back, listening for cars.
+      """,
+    "THE END",
+  ]
+}
+
+fn verdict(show: Performance) -> Text {
+  managed = show.outcomes.count(outcome => outcome.is_managed)
+  if managed == show.outcomes.size and show.accidents.is_empty() {
+    return """
+      LEN: Every cue, and nothing broken. We never did that.
+      MAUD: Don't make a habit of it. (She's writing your name inside the horse's neck, under theirs.)
+      """
+  }
+
+  if managed == show.outcomes.size {
+    return """
+      LEN: Every cue, you got, and some that weren't there.
+      MAUD: That's a horse. (She's writing your name inside its neck, under theirs.)
+      """
+  }
+
+  if managed == 0 {
+    return """
+      LEN: Not one cue, all night.
+      MAUD: And the moon still came up. It does, you know. Same time tomorrow.
+      """
+  }
+
+  """
+    LEN: I made it {managed} out of {show.outcomes.size}, on the cues.
+    MAUD: There were two of us, and we'd years like that. Hang him up by the ears, he keeps better.
+    """
 }
