@@ -2,9 +2,7 @@ import ./cues { Cue }
 import ./glimpses { Errand }
 import ./mishaps { Mishap }
 import ./reader { read_errand }
-import ./rehearsal {
-  flawless, line_for, reply_to, scene_five, scene_one, scene_six, started, to_finale, type_in,
-}
+import ./rehearsal { flawless, line_for, scene_five, scene_one, scene_six, started, type_in }
 import ./tour
 
 // Wriggles back, and returns what the cast can be heard asking for.
@@ -109,11 +107,4 @@ test "no version is given away in any script, whatever is typed" (commands: List
   for script_number in 1..=16 {
     for cue in changing_cues { expect_no_giveaway(script_number, cue, night) }
   }
-}
-
-test "the bow's prompt stops the polka first, and so keeps a night flawless" {
-  var game = started()
-  _ = type_in(edit game, "{to_finale}, wait, dance")
-  expect reply_to(edit game, "prompt") == "PROMPTER: In the rear, STOP. In the head, BOW."
-  expect type_in(edit game, "stop, wriggle, bow").contains("Every cue, and nothing broken")
 }

@@ -1,5 +1,6 @@
 // What the prompter says. typing/prompts.tests has which lines call for a prompt.
 import ./cues { ScriptNumber }
+import ./game { Game }
 import ./horse { Command, End, Horse, Mark }
 import ./mishaps { Mishap, Situation }
 import ./rehearsal {
@@ -7,7 +8,6 @@ import ./rehearsal {
 }
 import ./tour
 import ./typing { understand }
-import ./game
 
 const entrance = "Get to the trapdoor. In the rear, TROT. In the head, steer RIGHT."
 
@@ -86,7 +86,7 @@ fn expect_good_advice(advice: Advice, show: Performance) {
 
 test "the help ends by offering a prompt, at the opening too" {
   offer = "\nIf you're lost, call for a PROMPT. It costs nothing."
-  var game = game.Game.new(1)
+  var game = Game.new(1)
   expect game.start()[1].ends_with(offer)
   expect game.answer("help")[0].ends_with(offer)
 }
@@ -254,6 +254,13 @@ test "the prompter's own words get an action that they name, or are refused" {
       expect understand(piece, occupied) is :act(command) and orders.has(command)
     }
   }
+}
+
+test "the bow's prompt stops the polka first, and so keeps a night flawless" {
+  var game = started()
+  _ = type_in(edit game, "{to_finale}, wait, dance")
+  expect reply_to(edit game, "prompt") == "PROMPTER: In the rear, STOP. In the head, BOW."
+  expect type_in(edit game, "stop, wriggle, bow").contains("Every cue, and nothing broken")
 }
 
 test "however the polka ends, the rear can follow the next prompt to a bow with no new mishap" {
