@@ -158,10 +158,10 @@ fn expect_true_account(script_number: Int, lines: [Text], ending: [Text]) {
 
 test "wherever the night ends, they credit and blame just what was typed" {
   set_time_limit(120s)
-  tour.visit_every_position(stop => {
-    var game = stop.game
-    ending = if game.is_over() { stop.answer } else { game.answer("quit") }
-    expect_true_account(stop.show.script_number, stop.lines, ending)
+  tour.visit_every_position(visit => {
+    var game = visit.game
+    ending = if game.is_over() { visit.answer } else { game.answer("quit") }
+    expect_true_account(visit.show.script_number, visit.lines, ending)
   })
 }
 

@@ -305,8 +305,8 @@ pub fn Diary.talk(self) -> List<Remark> {
   things_done = @remarks + @about_posy
   sign_off: Remark = ["That was script {@script} of 16."]
   if Job.all.get(@jobs_over) is some(job) {
-    prompt = if job == :posy and @times_asked > 0 { "Posy gets her line from Len. " } else { "" }
-    greeting: Remark = ["before the end of Scene {job.scene},", "itself. {prompt}Maud and Len"]
+    rescue = if job == :posy and @times_asked > 0 { "Posy gets her line from Len. " } else { "" }
+    greeting: Remark = ["before the end of Scene {job.scene},", "itself. {rescue}Maud and Len"]
     return [greeting] + things_done + [["There's a matinee on Saturday"], sign_off]
   }
 

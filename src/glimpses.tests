@@ -2,12 +2,12 @@ import ./mishaps { Mishap }
 import ./play/ad_libs
 import ./reader { ends_a_cue, read_errand, read_glimpse }
 import ./script
-import ./tour { Stop }
+import ./tour { Visit }
 
 // This joins the understudy's proof to the words. The proof takes no glimpse of a cue's last beat.
 test "in every position, the whole glimpse can be read from what's printed" {
-  tour.visit_every_position(stop => {
-    Stop { turn, show, answer, .. } = stop
+  tour.visit_every_position(visit => {
+    Visit { turn, show, answer, .. } = visit
     is_last_beat = turn.progress is :managed | :covered
     expect ends_a_cue(answer) == is_last_beat
     if not is_last_beat { expect read_glimpse(answer) == glimpse(turn, show) }

@@ -78,11 +78,11 @@ fn play_night(script_number: ScriptNumber) uses Console, Stdin, files.read {
 }
 
 fn main() -> u8 {
-  order = options.read(Env.args().map(argument => "{argument}")) catch mistake {
+  invocation = options.read(Env.args().map(argument => "{argument}")) catch mistake {
     return io.report(2, mistake.message())
   }
 
-  match order {
+  match invocation {
     :play(choice) => play_night(choice.script_number())
     :explain => print([options.usage])
   }

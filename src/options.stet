@@ -2,7 +2,7 @@
 // which have to be refused like any other argument.
 import ./cues { ScriptNumber, script_count }
 
-pub type Order = play(Choice) | explain
+pub type Invocation = play(Choice) | explain
 pub type Choice = script(ScriptNumber) | any_script
 pub type Mistake = bad_value | stray_argument
 
@@ -16,7 +16,7 @@ pub const usage = """
   Four cues differ from script to script, so go back and listen.
   """
 
-pub fn read(arguments: [Text]) -> Order {
+pub fn read(arguments: [Text]) -> Invocation {
   match arguments.map(argument => argument[..])[..] {
     [] => :play(:script(1))
     ["--help"] => :explain

@@ -196,8 +196,8 @@ test "a cue with two versions is held back, however often it's asked for, until 
 
 test "a player who's given no directions is told what to type to get them" {
   set_time_limit(120s)
-  tour.visit_every_position(stop => {
-    var game = stop.game, show = stop.show, beats = 0
+  tour.visit_every_position(visit => {
+    var game = visit.game, show = visit.show, beats = 0
     while show.cue is some(cue) {
       said = game.answer("prompt")[0].replace("PROMPTER: ", "")
       if said == directions(cue, cue.version_in(show.script_number)) { return }
@@ -210,7 +210,7 @@ test "a player who's given no directions is told what to type to get them" {
 
       // It takes one beat to get to the rear, and one for a cue to be given.
       beats += 1
-      expect beats <= if stop.show.horse.occupied == :head { 2 } else { 1 }
+      expect beats <= if visit.show.horse.occupied == :head { 2 } else { 1 }
     }
   })
 }
@@ -219,20 +219,20 @@ test "a player who's given no directions is told what to type to get them" {
 
 test "in every position, a prompt says just what the cue wants, or is held back for a reason" {
   set_time_limit(120s)
-  tour.visit_every_position(stop => {
-    var game = stop.game
+  tour.visit_every_position(visit => {
+    var game = visit.game
     if game.is_over() { return }
 
     [paragraph, bearings] = game.answer("prompt")[..] else panic("expected two paragraphs")
-    expect game == stop.game and bearings == stop.answer.last()
-    if stop.show.horse.occupied == :head {
+    expect game == visit.game and bearings == visit.answer.last()
+    if visit.show.horse.occupied == :head {
       expect paragraph == muffled
-    } else if stop.turn.progress is :managed | :covered
-        and stop.show.cue is some(:witness | :offer | :hornpipe | :door) {
+    } else if visit.turn.progress is :managed | :covered
+        and visit.show.cue is some(:witness | :offer | :hornpipe | :door) {
       expect paragraph == "PROMPTER: {too_soon}"
     } else {
       words = paragraph.strip_prefix("PROMPTER: ") else panic("the prompter didn't speak")
-      expect_good_advice(read_advice(words), stop.show)
+      expect_good_advice(read_advice(words), visit.show)
     }
   })
 }
@@ -266,13 +266,13 @@ test "the bow's prompt stops the polka first, and so keeps a night flawless" {
 test "however the polka ends, the rear can follow the next prompt to a bow with no new mishap" {
   set_time_limit(120s)
   var endings = 0
-  tour.visit_every_position(stop => {
-    if stop.turn.cue != :polka or stop.show.cue != :bow or stop.show.horse.occupied != :rear {
+  tour.visit_every_position(visit => {
+    if visit.turn.cue != :polka or visit.show.cue != :bow or visit.show.horse.occupied != :rear {
       return
     }
 
     endings += 1
-    var game = stop.game, show = stop.show
+    var game = visit.game, show = visit.show
     for order in read_advice(game.answer("prompt")[0].trim_prefix("PROMPTER: ")).orders {
       if (order is :tell_head(_)) != (show.horse.occupied == :head) { _ = show.play(:wriggle) }
 
@@ -281,7 +281,7 @@ test "however the polka ends, the rear can follow the next prompt to a bow with 
     }
 
     expect show.cue is none and show.outcomes.last()?.is_managed == true
-    expect show.accidents[stop.show.accidents.size..] == []
+    expect show.accidents[visit.show.accidents.size..] == []
   })
 
   expect endings > 0

@@ -9,18 +9,18 @@ import ./play/moonrise
 import ./reader { not_letters }
 import ./rehearsal { scene_one, started, type_in }
 import ./script { Beat }
-import ./tour { Stop }
+import ./tour { Visit }
 
 // Every paragraph that reached an end on the tour, up to the curtain, with the answer to a prompt
 // in each position, and all of the costume's.
 fn told_to(end: End) -> Set<Text> {
   var told = Set<Text>()
-  tour.visit_every_position(stop => {
-    Stop { show, answer, .. } = stop
+  tour.visit_every_position(visit => {
+    Visit { show, answer, .. } = visit
     if show.horse.occupied != end { return }
 
     told.extend(answer[..answer.find("--- Afterward ---") else answer.size])
-    var game = stop.game
+    var game = visit.game
     if not game.is_over() { told.extend(game.answer("prompt")) }
   })
 
@@ -162,8 +162,8 @@ test "the head is told of no sound" {
 
 test "the rear finds out where the key or Posy is only by getting there" {
   close_by = moonrise.fidgeting().heard
-  tour.visit_every_position(stop => {
-    Stop { turn, show, answer, .. } = stop
+  tour.visit_every_position(visit => {
+    Visit { turn, show, answer, .. } = visit
     if turn.cue is :key | :speech and show.horse.occupied == :rear {
       if turn.spot is some(spot) and spot != show.horse.mark {
         expect not answer.has(close_by) and not mentions(answer.join(" "), spot.name)

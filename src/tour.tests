@@ -13,15 +13,15 @@ pub const commands: List<Command> = [Command.wriggle, Command.wait]
 data Position { horse: Horse, cue: Cue, progress: Progress, calls: Int, held: Int, spot: Mark? }
 
 // A position, as it was first reached: by typing `lines`, the last of which got `answer`.
-pub data Stop { lines: List<Text>, answer: List<Text>, turn: Turn, show: Performance, game: Game }
+pub data Visit { lines: List<Text>, answer: List<Text>, turn: Turn, show: Performance, game: Game }
 
 // Script 1 has the first version of every cue, and script 16 has every second version.
-pub fn visit_every_position(visit: fn(Stop)) {
-  visit_script(1, visit)
-  visit_script(16, visit)
+pub fn visit_every_position(inspect: fn(Visit)) {
+  visit_script(1, inspect)
+  visit_script(16, inspect)
 }
 
-fn visit_script(script_number: ScriptNumber, visit: fn(Stop)) {
+fn visit_script(script_number: ScriptNumber, inspect: fn(Visit)) {
   var visited = Set<Position>()
   var pending: List<(List<Text>, Performance, Game)> = [
     ([], Performance.new(script_number).after(:wait), started(script_number)),
@@ -45,7 +45,7 @@ fn visit_script(script_number: ScriptNumber, visit: fn(Stop)) {
       var game = earlier_game
       answer = game.answer(line_for(command))
       lines = earlier_lines + [line_for(command)]
-      visit(Stop { lines, answer, turn, show, game })
+      inspect(Visit { lines, answer, turn, show, game })
       if show.cue is not none { pending.push((lines, show, game)) }
     }
   }
@@ -54,8 +54,8 @@ fn visit_script(script_number: ScriptNumber, visit: fn(Stop)) {
 test "the tour gets to every beat of every cue, in both ends" {
   script_number = each(1, 16)
   var beats = Set<(Cue, Progress, End)>()
-  visit_script(script_number, stop => {
-    Stop { turn, show, .. } = stop
+  visit_script(script_number, visit => {
+    Visit { turn, show, .. } = visit
     beats.add((turn.cue, turn.progress, show.horse.occupied))
   })
 

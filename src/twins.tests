@@ -29,9 +29,9 @@ fn expect_no_giveaway(script_number: ScriptNumber, cue: Cue, lines: [Text]) {
 
 test "wherever a cue finds the horse, nothing has given its version away, and the head can't tell" {
   set_time_limit(120s)
-  tour.visit_every_position(stop => {
-    if changing_cues.has(stop.turn.cue) and stop.turn.progress is :called(0..=2) {
-      expect_no_giveaway(stop.show.script_number, stop.turn.cue, stop.lines)
+  tour.visit_every_position(visit => {
+    if changing_cues.has(visit.turn.cue) and visit.turn.progress is :called(0..=2) {
+      expect_no_giveaway(visit.show.script_number, visit.turn.cue, visit.lines)
     }
   })
 }

@@ -8,10 +8,10 @@ import /src/performance { Outcome, Performance }
 
 pub fn greeting(show: Performance) -> Text {
   if show.cue is some(cue) {
-    prompt = if cue == :speech and show.calls > 0 { "Posy gets her line from Len. " } else { "" }
+    rescue = if cue == :speech and show.calls > 0 { "Posy gets her line from Len. " } else { "" }
     return """
       You unbutton the horse before the end of Scene {cue.scene.number}, and leave it to finish by
-        itself. {prompt}Maud and Len slip out of row three, and find you in the kitchen.
+        itself. {rescue}Maud and Len slip out of row three, and find you in the kitchen.
       MAUD: It's hot in there, isn't it? Sit down, love. Len, get a cup.
       """
   }
