@@ -35,6 +35,8 @@ pub table Cue | scene: Scene | patience: Int | hold: Int = 0 | worth: Int = 0 {
 
 pub fn Cue.next(self) -> Cue? { Cue.all.get(Int(self) + 1) }
 
+pub fn Cue.has_two_versions(self) -> Bool { @worth > 0 }
+
 pub fn Cue.version_in(self, script_number: ScriptNumber) -> Version {
   if ((script_number - 1) & @worth) == 0 { :first } else { :second }
 }

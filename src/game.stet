@@ -73,7 +73,7 @@ pub fn Game.answer(edit self, line: Str) -> List<Text> {
   claim if request == :prompt { self == old self }
   claim if request == :prompt and @show.horse.occupied == :rear and @show.cue is some(cue) {
     words = prompter.directions(cue, cue.version_in(@show.script_number))
-    if @show.calls > 0 or cue is not :witness | :offer | :hornpipe | :door {
+    if @show.is_cue_given() or cue is not :witness | :offer | :hornpipe | :door {
       result.size == 2 and result[0] == "PROMPTER: {words}"
     }
   }

@@ -20,8 +20,8 @@ pub type Performance {
   pub readonly wriggles: Int = 0,
 }
   claim 0 <= @calls <= if @cue is some(cue) { cue.patience } else { 0 }
-  claim 0 <= @held <= if @cue is some(cue) and @calls > 0 { cue.hold } else { 0 }
-  claim if @cue is some(cue) and @calls > 0 {
+  claim 0 <= @held <= if @cue is some(cue) and @is_cue_given() { cue.hold } else { 0 }
+  claim if @cue is some(cue) and @is_cue_given() {
     any mark: Mark { @spot == cue.spot(mark) }
   }
   claim every mishap: Mishap { @accidents.count(accident => accident.mishap == mishap) <= 1 }
@@ -48,6 +48,14 @@ pub type Progress = called(Int) | holding(Int) | managed | covered
 pub data Turn { cue: Cue, version: Version, spot: Mark?, progress: Progress, mishaps: List<Mishap> }
 
 pub fn Performance.new(script_number: ScriptNumber) -> Performance { Performance { script_number } }
+
+// Whether the cast has given the current cue. If not, the next beat is the free one that gives it.
+pub fn Performance.is_cue_given(self) -> Bool {
+  // Other claims call this as the code does. This one keeps a slip here from changing them too.
+  claim result == (@calls != 0)
+
+  @calls > 0
+}
 
 pub fn Performance.has_had(self, mishap: Mishap) -> Bool {
   @accidents.any(accident => accident.mishap == mishap)
@@ -102,7 +110,7 @@ pub fn Performance.play(edit self, command: Command) -> Turn {
   claim if result.cue == :speech {
     is_helped = result.progress is :holding(_) | :managed
     is_quiet = @horse.head is :still | :nuzzle | :bow and @horse.rear is :still | :sit
-    if old @calls == 0 {
+    if not (old self).is_cue_given() {
       result.spot is some(spot) and spot != @horse.mark and @spot == spot and not is_helped
     } else {
       result.spot == old @spot
@@ -124,7 +132,7 @@ pub fn Performance.play(edit self, command: Command) -> Turn {
         from: old @horse.mark,
         cue: result.cue,
         version: result.version,
-        is_given: old @calls > 0,
+        is_given: (old self).is_cue_given(),
       }))
   }
 
@@ -155,18 +163,18 @@ pub fn Performance.play(edit self, command: Command) -> Turn {
     from: @horse.mark,
     cue,
     version,
-    is_given: @calls > 0,
+    is_given: @is_cue_given(),
   }
 
   mishaps = Mishap.all.filter(mishap => mishap.happens(now) and not @has_had(mishap))
   @accidents += mishaps.map(mishap => Accident { mishap, cue, version })
   @horse = now.horse
   if command == :wriggle { @wriggles += 1 }
-  if @calls == 0 { @spot = cue.spot(@horse.mark) }
+  if not now.is_given { @spot = cue.spot(@horse.mark) }
   spot = @spot
 
   // A cue can't be met before it's given, so there's a free beat after each to get ready in.
-  progress: Progress = if @calls > 0 and cue.is_met(version, @horse, spot) {
+  progress: Progress = if now.is_given and cue.is_met(version, @horse, spot) {
     if @held < cue.hold { :holding(@held) } else { :managed }
   } else if @calls < cue.patience {
     :called(@calls)

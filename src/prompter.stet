@@ -30,7 +30,7 @@ pub fn prompt(show: Performance) -> List<Notice> {
   cue = show.cue else panic("the curtain is down")
 
   // Nothing may give away a cue's version before the cast has given the cue.
-  is_secret = cue.worth > 0 and show.calls == 0
+  is_secret = cue.has_two_versions() and not show.is_cue_given()
   words = if is_secret { too_soon } else { directions(cue, cue.version_in(show.script_number)) }
   [heard("PROMPTER: {words}"), felt(:head, muffled)]
 }

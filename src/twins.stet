@@ -28,7 +28,7 @@ pub fn prompt_alike(edit game: Game, edit twin: Game, line: Str) -> ProofOnly<Bo
   proved require not game.is_over() and game.is_twin_of(twin)
   proved require typing.understand(line, game.show.horse.occupied) == :prompt
   proved require game.show.horse.occupied == :head
-    or game.show.calls == 0
+    or not game.show.is_cue_given()
     or (game.show.cue is some(cue)
       and cue.version_in(game.show.script_number) == cue.version_in(twin.show.script_number))
   claim result

@@ -15,11 +15,13 @@ pub fn manages(edit show: Performance) -> Bool {
   claim result
   claim terminates
 
-  if show.calls == 0 { _ = show.play(:wait) }
+  if not show.is_cue_given() { _ = show.play(:wait) }
   cue = show.cue else panic("a cue can't end as it's given")
   version = cue.version_in(show.script_number)
   loop {
-    invariant show.cue == cue and cue.version_in(show.script_number) == version and show.calls > 0
+    invariant show.cue == cue
+      and cue.version_in(show.script_number) == version
+      and show.is_cue_given()
     invariant show.calls + beats_needed(cue, version, show.spot, show.horse) <= cue.patience + 1
     decreases show.beats_left()
 
@@ -133,8 +135,8 @@ spec fn Understudy.is_right_about(self, show: Performance) -> Bool {
     and show.cue is some(cue)
     and @errand == errand_for(cue, cue.version_in(show.script_number))
   knows_place = @horse.occupied == show.horse.occupied and @horse.mark == show.horse.mark
-  (not @has_looked or (knows_head and knows_place and show.calls > 0))
-    and (@errand is none or (knows_rear and knows_place and show.calls > 0))
+  (not @has_looked or (knows_head and knows_place and show.is_cue_given()))
+    and (@errand is none or (knows_rear and knows_place and show.is_cue_given()))
 }
 
 // Finding things out uses up no more than the spare beats.
@@ -145,7 +147,7 @@ spec fn Understudy.is_in_time(self, cue: Cue, show: Performance) -> Bool {
   }
 
   // A horse that's already comforting Posy hears no errand, and loses no time by wriggling.
-  if cue == :speech and show.calls > 0 and cue.is_met(version, show.horse, show.spot) {
+  if cue == :speech and show.is_cue_given() and cue.is_met(version, show.horse, show.spot) {
     return show.calls <= 1 + spare_beats
   }
 

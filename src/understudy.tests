@@ -10,7 +10,7 @@ test "after any muddle, each cue that follows can be managed" (muddle: List<Comm
     if show.cue is not none { _ = show.play(command) }
   }
 
-  while show.calls > 0 { _ = show.play(:wait) }
+  while show.is_cue_given() { _ = show.play(:wait) }
   while show.cue is not none { expect manages(edit show) }
 }
 

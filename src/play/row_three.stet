@@ -8,7 +8,12 @@ import /src/performance { Outcome, Performance }
 
 pub fn greeting(show: Performance) -> Text {
   if show.cue is some(cue) {
-    rescue = if cue == :speech and show.calls > 0 { "Posy gets her line from Len. " } else { "" }
+    rescue = if cue == :speech and show.is_cue_given() {
+      "Posy gets her line from Len. "
+    } else {
+      ""
+    }
+
     return """
       You unbutton the horse before the end of Scene {cue.scene.number}, and leave it to finish by
         itself. {rescue}Maud and Len slip out of row three, and find you in the kitchen.
