@@ -15,21 +15,18 @@ pub data Beat { seen: Text, heard: Text }
 // so every call has to say what's wanted. `holding` has a beat for each of the cue's hold.
 pub data Passage { calls: List<Beat>, holding: List<Beat> = [], managed: Beat, covered: Beat }
 
-// A second version is written over its first, and keeps the sights of the first three calls.
+// A cue's two versions are written side by side, and share every sight that doesn't match on
+// `version`. The first three calls have to share theirs, and any later beat may.
 pub fn passage(cue: Cue, version: Version, spot: Mark?) -> Passage {
   claim result.calls.size == cue.patience and result.holding.size == cue.hold
 
   match cue {
     :entrance => green.entrance()
-    :witness if version == :second => inquiry.suspect()
-    :witness => inquiry.witness()
-    :offer if version == :second => inquiry.objection()
-    :offer => inquiry.offer()
-    :hornpipe if version == :second => fair.conducting()
-    :hornpipe => fair.hornpipe()
+    :witness => inquiry.witness(version)
+    :offer => inquiry.offer(version)
+    :hornpipe => fair.hornpipe(version)
     :key => fair.key(spot else panic("the key is always hung somewhere"))
-    :door if version == :second => siege.padlock()
-    :door => siege.door()
+    :door => siege.door(version)
     :tunnel => siege.tunnel()
     :speech => moonrise.speech(spot else panic("Posy always stands somewhere"))
     :polka => finale.polka()

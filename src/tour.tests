@@ -71,8 +71,8 @@ test "the tour gets to every beat of every cue, in both ends" {
     }
   }
 
-  // The very first call is made before anything is typed. A biting head can't steer, so the bite
-  // that gets the key is always given on the spot, from the head.
+  // The very first call is made before anything is typed. `fair.key` says why the rear never
+  // hears the key come off its nail.
   expect missed
     == [(:entrance, :called(0), :head), (:entrance, :called(0), :rear), (:key, :managed, :rear)]
 }

@@ -1,168 +1,163 @@
 // Scene Four: two jobs for the rear, each in a place that the head has to steer it to. The
 // padlock is a job for the head instead.
+import /src/cues { Version }
 import /src/script { Beat, Passage }
 
-pub fn door() -> Passage {
+// Custard has to kick the door in, or in the second version, bite off its padlock.
+pub fn door(version: Version) -> Passage {
   calls: List<Beat> = [
     Beat {
       seen: """
         Blue light. The tower stands nine feet high, in hardboard, with silver leaking round its
           door. The Dame tries the key, tugs, and is left holding half of it.
         """,
-      heard: """
-        Somebody does an owl. There is a rattle, and a snap.
-        DAME: Well, that was a whole scene wasted. Custard! Come to the tower, turn your better side
-          to this door, and give it a kick.
-        """,
+      heard: match version {
+        :first => """
+          Somebody does an owl. There is a rattle, and a snap.
+          DAME: Well, that was a whole scene wasted. Custard! Come to the tower, turn your better side
+            to this door, and give it a kick.
+          """
+        :second => """
+          Somebody does an owl. There is a rattle, and a snap.
+          DAME: Well, that was a whole scene wasted. Custard! Come to the tower, show this padlock
+            your teeth, and give it a bite.
+          """
+      },
     },
     Beat {
       seen: "The Dame pats the tower door, low down, where forty years have worn off the paint.",
-      heard: "DAME: To the tower, dear, as far right as you can go. Then kick.",
+      heard: match version {
+        :first => "DAME: To the tower, dear, as far right as you can go. Then kick."
+        :second => "DAME: To the tower, dear, as far right as you can go. Then bite the padlock."
+      },
     },
     Beat {
       seen: "The Dame takes a run at the tower door herself, and comes away holding her shoulder.",
-      heard: "A padded thud.\nDAME: No. This tower wants a kick from a professional.",
+      heard: match version {
+        :first => "A padded thud.\nDAME: No. This tower wants a kick from a professional."
+        :second =>
+          "A padded thud.\nDAME: Ow. The padlock on this tower wants a bite from a professional."
+      },
     },
     Beat {
       seen: "A green face rises at the tower's top window, wearing a nightcap.",
-      heard: "BARON: Who's down there? I warn you, this tower is proof against all but a kick!",
+      heard: match version {
+        :first => "BARON: Who's down there? I warn you, this tower is proof against all but a kick!"
+        :second =>
+          "BARON: Who's down there? I warn you, my tower's padlock is proof against all but a bite!"
+      },
     },
     Beat {
       seen: "The Baron empties a bucket from the window. The front row ducks. It's confetti.",
-      heard: "A shriek from the front row.\nDAME: He's armed! Get to the tower and kick!",
+      heard: match version {
+        :first => "A shriek from the front row.\nDAME: He's armed! Get to the tower and kick!"
+        :second =>
+          "A shriek from the front row.\nDAME: He's armed! Get to the tower and bite that padlock!"
+      },
     },
     Beat {
       seen: "Posy is looking up at the hole in the sky. Her lips are moving.",
-      heard: """
-        POSY (to herself, not as Pip): Come out, old Moon. Come out, old Moon.
-        DAME: Not yet, pet. First the horse has to kick the tower door.
-        """,
+      heard: match version {
+        :first => """
+          POSY (to herself, not as Pip): Come out, old Moon. Come out, old Moon.
+          DAME: Not yet, pet. First the horse has to kick the tower door.
+          """
+        :second => """
+          POSY (to herself, not as Pip): Come out, old Moon. Come out, old Moon.
+          DAME: Not yet, pet. First the horse has to bite the padlock off the tower.
+          """
+      },
     },
     Beat {
-      seen: "The Dame chalks a large hoof on the tower door, and an arrow.",
-      heard: "Chalk squeaks.\nDAME: Tower. Kick. Here. I can't make it much plainer.",
+      seen: match version {
+        :first => "The Dame chalks a large hoof on the tower door, and an arrow."
+        :second =>
+          "The Dame chalks a large set of teeth on the tower door, and an arrow to the padlock."
+      },
+      heard: match version {
+        :first => "Chalk squeaks.\nDAME: Tower. Kick. Here. I can't make it much plainer."
+        :second => "Chalk squeaks.\nDAME: Tower. Padlock. Bite. I can't make it much plainer."
+      },
     },
     Beat {
-      seen: "The tower door drifts open by itself. The Dame leans on it until it shuts.",
-      heard: "A creak, hastily stopped.\nDAME: Still locked! Only a kick will open this tower!",
+      seen: match version {
+        :first => "The tower door drifts open by itself. The Dame leans on it until it shuts."
+        :second => "The padlock drops off the tower door by itself. The Dame hangs it up again."
+      },
+      heard: match version {
+        :first => "A creak, hastily stopped.\nDAME: Still locked! Only a kick will open this tower!"
+        :second =>
+          "A clink, hastily stopped.\nDAME: Locked as ever! Only a bite will open this tower!"
+      },
     },
     Beat {
       seen: "The Baron has his elbows on the sill, and is unwrapping a toffee.",
-      heard: "BARON: While we wait for this tower to get its kick, a word about the roof fund.",
+      heard: match version {
+        :first => "BARON: While we wait for this tower to get its kick, a word about the roof fund."
+        :second => "BARON: Until this tower's padlock gets its bite, a word about the roof fund."
+      },
     },
     Beat {
       seen: "A collection plate has started along row one.",
-      heard: "BARON: ...and the guttering.\nDAME: Kick the tower, Custard, for all our sakes.",
+      heard: match version {
+        :first => "BARON: ...and the guttering.\nDAME: Kick the tower, Custard, for all our sakes."
+        :second => "BARON: ...and the guttering.\nDAME: Bite the tower's padlock, Custard, for all our sakes."
+      },
     },
     Beat {
       seen: "The Dame is looking thoughtfully at the tower's doormat.",
-      heard: "DAME: One kick at the tower, or I shall be forced to have an idea.",
+      heard: match version {
+        :first => "DAME: One kick at the tower, or I shall be forced to have an idea."
+        :second => "DAME: One bite at the tower's padlock, or I shall be forced to have an idea."
+      },
     },
   ]
 
   Passage {
     calls,
     managed: Beat {
-      seen: """
-        The whole horse jolts, and silver light pours past you across the stage. The Baron drops out
-          of sight, pointing downward and gloating.
-        """,
-      heard: """
-        Your heel finds hardboard, and the door goes in with a bang that Mrs. Achebe doubles.
-        BARON: Curses! But you'll never catch me. I have a secret tunnel!
-        """,
+      seen: match version {
+        :first => """
+          The whole horse jolts, and silver light pours past you across the stage. The Baron drops out
+            of sight, pointing downward and gloating.
+          """
+        :second => """
+          The padlock parts between your teeth, and silver light pours past you across the stage. The
+            Baron drops out of sight, pointing downward and gloating.
+          """
+      },
+      heard: match version {
+        :first => """
+          Your heel finds hardboard, and the door goes in with a bang that Mrs. Achebe doubles.
+          BARON: Curses! But you'll never catch me. I have a secret tunnel!
+          """
+        :second => """
+          A wooden clack, and the padlock hits the boards with a bang that Mrs. Achebe doubles.
+          BARON: Curses! But you'll never catch me. I have a secret tunnel!
+          """
+      },
     },
     covered: Beat {
-      seen: """
-        The Dame lifts the doormat and finds a spare key. Silver light pours across the stage, and
-          the Baron drops out of sight, pointing downward and gloating.
-        """,
-      heard: """
-        DAME: Oh, look, a spare one under the mat.
-        BARON: Curses! But you'll never catch me. I have a secret tunnel!
-        """,
-    },
-  }
-}
-
-// The second version of `door`.
-pub fn padlock() -> Passage {
-  first = door()
-  calls: List<Beat> = [
-    Beat {
-      seen: first.calls[0].seen,
-      heard: """
-        Somebody does an owl. There is a rattle, and a snap.
-        DAME: Well, that was a whole scene wasted. Custard! Come to the tower, show this padlock
-          your teeth, and give it a bite.
-        """,
-    },
-    Beat {
-      seen: first.calls[1].seen,
-      heard: "DAME: To the tower, dear, as far right as you can go. Then bite the padlock.",
-    },
-    Beat {
-      seen: first.calls[2].seen,
-      heard: "A padded thud.\nDAME: Ow. The padlock on this tower wants a bite from a professional.",
-    },
-    Beat {
-      seen: first.calls[3].seen,
-      heard: "BARON: Who's down there? I warn you, my tower's padlock is proof against all but a bite!",
-    },
-    Beat {
-      seen: first.calls[4].seen,
-      heard: "A shriek from the front row.\nDAME: He's armed! Get to the tower and bite that padlock!",
-    },
-    Beat {
-      seen: first.calls[5].seen,
-      heard: """
-        POSY (to herself, not as Pip): Come out, old Moon. Come out, old Moon.
-        DAME: Not yet, pet. First the horse has to bite the padlock off the tower.
-        """,
-    },
-    Beat {
-      seen: "The Dame chalks a large set of teeth on the tower door, and an arrow to the padlock.",
-      heard: "Chalk squeaks.\nDAME: Tower. Padlock. Bite. I can't make it much plainer.",
-    },
-    Beat {
-      seen: "The padlock drops off the tower door by itself. The Dame hangs it up again.",
-      heard: "A clink, hastily stopped.\nDAME: Locked as ever! Only a bite will open this tower!",
-    },
-    Beat {
-      seen: first.calls[8].seen,
-      heard: "BARON: Until this tower's padlock gets its bite, a word about the roof fund.",
-    },
-    Beat {
-      seen: first.calls[9].seen,
-      heard: "BARON: ...and the guttering.\nDAME: Bite the tower's padlock, Custard, for all our sakes.",
-    },
-    Beat {
-      seen: first.calls[10].seen,
-      heard: "DAME: One bite at the tower's padlock, or I shall be forced to have an idea.",
-    },
-  ]
-
-  Passage {
-    calls,
-    managed: Beat {
-      seen: """
-        The padlock parts between your teeth, and silver light pours past you across the stage. The
-          Baron drops out of sight, pointing downward and gloating.
-        """,
-      heard: """
-        A wooden clack, and the padlock hits the boards with a bang that Mrs. Achebe doubles.
-        BARON: Curses! But you'll never catch me. I have a secret tunnel!
-        """,
-    },
-    covered: Beat {
-      seen: """
-        The Dame lifts the doormat, finds a spare key and undoes the padlock. Silver light pours
-          across the stage, and the Baron drops out of sight, pointing downward and gloating.
-        """,
-      heard: """
-        DAME: Oh, look, a spare one under the mat. And it fits the padlock, fancy.
-        BARON: Curses! But you'll never catch me. I have a secret tunnel!
-        """,
+      seen: match version {
+        :first => """
+          The Dame lifts the doormat and finds a spare key. Silver light pours across the stage, and
+            the Baron drops out of sight, pointing downward and gloating.
+          """
+        :second => """
+          The Dame lifts the doormat, finds a spare key and undoes the padlock. Silver light pours
+            across the stage, and the Baron drops out of sight, pointing downward and gloating.
+          """
+      },
+      heard: match version {
+        :first => """
+          DAME: Oh, look, a spare one under the mat.
+          BARON: Curses! But you'll never catch me. I have a secret tunnel!
+          """
+        :second => """
+          DAME: Oh, look, a spare one under the mat. And it fits the padlock, fancy.
+          BARON: Curses! But you'll never catch me. I have a secret tunnel!
+          """
+      },
     },
   }
 }
