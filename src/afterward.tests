@@ -2,7 +2,9 @@ import ./diary { Diary }
 import ./game { Game }
 import ./horse { Command, Horse }
 import ./reader { ends_a_cue, read_glimpse }
-import ./rehearsal { flawless, line_for, scene_one, started, to_finale, to_moonrise, type_in }
+import ./rehearsal {
+  expect_night, flawless, line_for, scene_one, started, to_finale, to_moonrise, type_in,
+}
 import ./tour
 import ./understudy { Understudy }
 
@@ -69,6 +71,18 @@ test "the couple don't deny a bow or a polka that came in too early" {
   expect not talk_after("{to_finale}, dance, stop").contains("didn't dance the polka")
   expect not talk_after("{to_finale}, wriggle, wait, wait, wait, wait, wait, bow, stop")
     .contains("never took your bow")
+}
+
+test "an early polka is a missed cue, and a dancing bow is both a cue and a mishap" {
+  finale = "dance, stop, wait, wait, wait, wait, dance, w, bow"
+  expect_night(1, "{to_finale.replace("nuzzle", "stop")}, {finale}", [
+    "DAME: He's the maypole!",
+    "DAME: The moon is up, the scenery's still here.",
+    "LEN: You'd finished your polka before the rest of them had found their partners.",
+    "LEN: In Scene Six you were bowing at one end and dancing at the other.",
+    "MAUD: And you took your bow with the back end still dancing.",
+    "LEN: I made it 9 out of 10, on the cues.",
+  ])
 }
 
 // What they say of Posy

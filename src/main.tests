@@ -128,7 +128,7 @@ test "--script any plays exactly as the number that it drew would" with scenario
 }
 
 test "--help explains the option, and plays nothing" with scenarios {
-  arguments = each("--help", "--help --script 3", "--script any --help")
+  arguments = each("--help", "--help --script 3", "--script 3 --help", "--script any --help")
   scenarios.run(main, autostart: false, () => {
     run = run_command(arguments, input: "trot\n")
     expect run.exit_code == 0 and run.stderr == ""

@@ -4,7 +4,8 @@ import ./game { Game }
 import ./horse { Command, End, Horse, Mark }
 import ./mishaps { Mishap, Situation }
 import ./rehearsal {
-  flawless_16, line_for, reply_to, scene_two, shown_in, started, to_finale, type_in,
+  expect_night, flawless_16, line_for, reply_to, scene_two, shown_in, started, to_finale,
+  to_moonrise, type_in,
 }
 import ./tour
 import ./typing { understand }
@@ -254,6 +255,17 @@ test "the prompter's own words get an action that they name, or are refused" {
       expect understand(piece, occupied) is :act(command) and orders.has(command)
     }
   }
+}
+
+test "a prompt says what the cue wants, and not what the other end has to stop" {
+  night = to_moonrise.replace("kick", "kick, prompt").replace("wait, stop, w, sit", "w, sit")
+  expect_night(1, "{night}, quit", [
+    "PROMPTER: Get to the trapdoor. In the rear, SIT. [REAR, kicking]",
+    "You sit, the front legs set off without you",
+    "The trapdoor shuts beneath you with a boom.",
+    "LEN: In Scene Four your front set off and your back stayed sitting.",
+    "LEN: You sat on the vicar nicely.",
+  ])
 }
 
 test "the bow's prompt stops the polka first, and so keeps a night flawless" {

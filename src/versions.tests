@@ -85,6 +85,19 @@ test "in script 5 Custard conducts the hornpipe" {
   ])
 }
 
+test "in script 9 a kick only makes the tower lean, and a bite still opens the padlock" {
+  to_tower = "{scene_one},{scene_two},{scene_three}, right, wait, wait, stop"
+  expect_night(9, "{to_tower}, wriggle, kick, prompt, w, bite, quit", [
+    "DAME: People go all the way to Italy for that.",
+    "PROMPTER: Get to the tower. In the head, BITE.",
+    "The Dame chalks a large set of teeth on the tower door, and an arrow to the padlock.",
+    "gate - pump - trapdoor - haystack - <leaning tower>",
+    "The padlock parts between your teeth",
+    "LEN: I liked the tower better after you'd hit it, in Scene Four.",
+    "LEN: You bit that door open.",
+  ])
+}
+
 test "script 16 can be played with every second version met, and no mishap" {
   expect_night(16, flawless_16.join(", "), [
     "DAME: I said, was it YOU that TOOK the MOON? A shake will do.",
