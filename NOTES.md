@@ -100,3 +100,5 @@ Each holds in all sixteen scripts.
 - `a bow` and `your bow` work with any punctuation, and with or without "take".
 - "Conduct" is a swish in every script, so `conduct the hornpipe` swishes, though `hornpipe` by itself
   dances.
+- The apostrophe ʼ (U+02BC) counts as a letter, so `ʼkickʼ` is an unknown word. It doesn't hide
+  "prompt", a "can't", or the words that make an action into a stop and say which end.
